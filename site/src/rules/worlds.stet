@@ -1,4 +1,5 @@
 // The sixteen worlds, and where each opening leads from each of them.
+import json { Json }
 
 pub table Hoop | title: Str {
   gold         | "Gold"
@@ -39,6 +40,11 @@ pub table World | past_gold: World | past_ruby: World | past_azure: World | twin
   moon          | :reef            | :crystal         | :lanterns         | :clouds
   clouds        | :embers          | :toadstools      | :sunflowers       | :moon
 }
+
+pub Hoop is Json
+pub Half is Json
+pub Opening is Json
+pub World is Json
 
 pub fn World.through(self, opening: Opening) -> World {
   past_low = match opening.hoop {
