@@ -1,5 +1,16 @@
+import ./journey
+import ./keys
+import ./names { motto_of, name_of }
 import ./stage { Stage }
 
 view Page() {
-  <main><Stage/></main>
+  <div class="page light" on.keydown={keys.press(event)} on.keyup={keys.release(event)}>
+    <main>
+      <Stage/>
+      <hgroup class="whereabouts slip" aria-live="polite">
+        <h2 id="here">{name_of(journey.here)}</h2>
+        <p>{motto_of(journey.here)}</p>
+      </hgroup>
+    </main>
+  </div>
 }

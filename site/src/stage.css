@@ -3,4 +3,6 @@ canvas {
   inset: 0;
   width: 100%;
   height: 100%;
+  cursor: grab;
+  touch-action: none;
 }

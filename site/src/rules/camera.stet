@@ -4,6 +4,14 @@ import ./space { Vec }
 // `tilt` is the slope of the line of sight at the middle of the picture.
 pub data Pose { eye: Vec, heading: F64, tilt: F64 }
 
+pub fn Pose.toward(self, other: Pose, share: F64) -> Pose {
+  Pose {
+    eye: @eye.toward(other.eye, share),
+    heading: @heading + (other.heading - @heading) * share,
+    tilt: @tilt + (other.tilt - @tilt) * share,
+  }
+}
+
 // Looking up slides the horizon down, as an architect's lens does, so trees stay upright.
 pub data Camera {
   eye: Vec,
@@ -26,7 +34,7 @@ pub fn Camera.new(pose: Pose, width: F64, height: F64) -> Camera {
   forward = Vec.polar(pose.heading, 1.0, 0.0)
 
   // This fits the hoops from the ring path, whatever the picture's shape.
-  focal_length = min(width * 1.12, height * 1.08)
+  focal_length = min(width * 1.16, height * 0.98)
   Camera {
     eye: pose.eye,
     heading: pose.heading,

@@ -104,10 +104,11 @@ pub fn last_opening_distance(eye: Vec, direction: Vec) -> F64? {
   last.share * sight_range
 }
 
-// The nearest point on the middle line of any rim.
-pub fn nearest_rim_point(point: Vec) -> Vec {
-  nearest = Hoop.all.map(hoop => nearest_on(hoop, point)).min_by(it => it.distance(point))
-  nearest else panic("there are three hoops")
+// How far a point is from the middle line of the nearest rim.
+pub fn room_at(point: Vec) -> F64 {
+  var room = F64.infinity()
+  for hoop in Hoop.all { room = min(room, nearest_on(hoop, point).distance(point)) }
+  room
 }
 
 // An ellipse has no formula for this, so each round treats the rim as the circle that fits it best

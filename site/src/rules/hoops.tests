@@ -62,7 +62,7 @@ test "a loop in midair that goes round no rim ends in its own world" (seed: u32,
   // Seams would be on the lines where two openings meet, or at the point where all three do.
   on_axis = center.plus(axes[rng.below(3)].times(10.0 * rng.float() - 5.0))
   for middle in [center, on_axis, anywhere(edit rng, 8.0)] {
-    room = 0.99 * nearest_rim_point(middle).distance(middle)
+    room = 0.99 * room_at(middle)
     corners =
       List.filled_by(5, _ => middle.plus(anywhere(edit rng, 7.0).minus(center).unit().times(room)))
     expect world.follow(round_loop(corners)) == world
@@ -72,9 +72,9 @@ test "a loop in midair that goes round no rim ends in its own world" (seed: u32,
   }
 }
 
-test "the nearest rim point is the one that a slow search finds" (seed: u32) {
+test "the distance to the rims is what a slow search finds" (seed: u32) {
   var rng = random.new(seed)
   point = anywhere(edit rng, 10.0)
   slow = Hoop.all.flat_map(hoop => rim(hoop, 2000)).map(it => it.distance(point)).min() else 0.0
-  expect nearest_rim_point(point).distance(point).is_near(slow, 0.015)
+  expect room_at(point).is_near(slow, 0.015)
 }

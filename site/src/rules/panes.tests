@@ -38,7 +38,7 @@ fn grazes_rim(camera: Camera, x: F64, y: F64) -> Bool {
   var distance = 0.0
   while distance < 60.0 {
     point = camera.eye.plus(direction.times(distance))
-    gap = hoops.nearest_rim_point(point).distance(point)
+    gap = hoops.room_at(point)
     if gap < 1.5 * distance / camera.focal_length + 0.002 { return true }
     distance += gap / 2.0
   }

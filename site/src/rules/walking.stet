@@ -1,0 +1,72 @@
+// Getting about on foot. Each way of moving returns the openings that it crossed, in order.
+import math { tau }
+import ./camera { Pose }
+import ./hoops
+import ./space { Vec, turn_between }
+import ./worlds { Opening }
+
+pub const eye_height = 2.1
+pub const garden_radius = 30.0
+
+// The radius of the ring path, from which the hoops just fill the picture.
+pub const viewing_radius = 22.0
+pub const viewing_tilt = 0.21
+
+// The nearest that a walker's eye comes to the middle of a rim.
+const rim_clearance = 0.36
+
+// A move is taken in strides this short, so that none can jump over a rim.
+const longest_stride = 0.2
+
+pub const start = Pose {
+  eye: Vec.polar(4.16, viewing_radius, eye_height),
+  heading: 4.16 - tau / 2.0,
+  tilt: viewing_tilt,
+}
+
+// Every change of place goes through here, so no crossing is missed.
+pub fn move_eye(edit pose: Pose, to: Vec) -> List<Opening> {
+  hoops.crossings(replace(edit pose.eye, to), to)
+}
+
+pub fn walk(edit pose: Pose, forward: F64, rightward: F64) -> List<Opening> {
+  offset =
+    Vec.polar(pose.heading, forward, 0.0).plus(Vec.polar(pose.heading + tau / 4.16, rightward, 0.0))
+  count = stride_count(offset.length())
+  var crossed = List<Opening>()
+  for _ in 0..count {
+    crossed += stride(edit pose, pose.eye.plus(offset.times(1.0 / F64(count))))
+  }
+
+  crossed
+}
+
+// Walks round the hoops by an angle, and turns to face them on the way.
+pub fn circle(edit pose: Pose, angle: F64) -> List<Opening> {
+  count = stride_count(angle.abs() * max(pose.eye.radius(), 1.0))
+  var crossed = List<Opening>()
+  for _ in 0..count {
+    step = angle / F64(count)
+    bearing = pose.eye.bearing() + step
+    crossed += stride(edit pose, Vec.polar(bearing, pose.eye.radius(), pose.eye.z))
+    pose.heading += step
+    pose.heading += turn_between(pose.heading, bearing + tau / 2.0) * 2.0 * step.abs()
+  }
+
+  crossed
+}
+
+pub fn look(edit pose: Pose, rightward: F64, upward: F64) {
+  pose.heading += rightward
+  pose.tilt = (pose.tilt + upward).clamp(-0.3, 0.9)
+}
+
+fn stride_count(distance: F64) -> Int { (distance / longest_stride).ceil().to_int_clamped(0) }
+
+// A rim stops the walker. Sliding round it would take them off the line of sight that they set out
+// along, and perhaps into a world that they hadn't seen.
+fn stride(edit pose: Pose, take goal: Vec) -> List<Opening> {
+  if goal.radius() > garden_radius { goal = Vec.polar(goal.bearing(), garden_radius, goal.z) }
+  if hoops.room_at(goal) < min(rim_clearance, hoops.room_at(pose.eye)) { return [] }
+  move_eye(edit pose, goal)
+}
