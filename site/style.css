@@ -8,14 +8,15 @@
   --ink: #33291c;
   --faded-ink: #6c5e48;
   --rule: #ded2b6;
-  --gold: #c98d0a;
-  --ruby: #d32c4a;
-  --azure: #2673e0;
 }
 
 body {
   color: var(--ink);
   background: var(--paper);
+}
+
+h1, h2, h3 {
+  font-family: var(--font-heading);
 }
 
 /* A slip of paper that lies over the picture. */
@@ -25,3 +26,9 @@ body {
   background: rgb(250 245 231 / 0.94);
   box-shadow: 0 2px 12px rgb(0 0 0 / 0.22);
 }
+
+.hoop-gold { --hoop: #9c6a00 }
+.hoop-ruby { --hoop: #c92746 }
+.hoop-azure { --hoop: #2168d0 }
+
+.toasts { --toasts-inset: auto auto 5rem 1rem }

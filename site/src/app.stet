@@ -1,10 +1,17 @@
+import widgets/toasts
 import ./journey
 import ./keys
 import ./names { motto_of, name_of }
 import ./stage { Stage }
+import ./wanderer
 
 view Page() {
-  <div class="page light" on.keydown={keys.press(event)} on.keyup={keys.release(event)}>
+  <div
+    class="page light"
+    on.keydown={keys.press(event)}
+    on.keydown.escape={wanderer.stop()}
+    on.keyup={keys.release(event)}
+  >
     <main>
       <Stage/>
       <hgroup class="whereabouts slip" aria-live="polite">
@@ -12,5 +19,6 @@ view Page() {
         <p>{motto_of(journey.here)}</p>
       </hgroup>
     </main>
+    <toasts.ToastList/>
   </div>
 }

@@ -1,10 +1,14 @@
 // The canvas, the loop that keeps it painted, and the pointer's gestures on it.
 import browser
 import extra/gestures
+import widgets/toasts
 import ./art/picture
 import ./journey
+import ./keys
 import ./names { name_of }
+import ./route { Route }
 import ./rules/camera { Camera }
+import ./rules/hoops
 import ./wanderer
 
 // On a large, sharp screen the canvas is coarser than the screen, so that frames stay quick.
@@ -13,22 +17,42 @@ const max_pixels = 2_400_000.0
 // A hidden tab gets no frames, and shouldn't leap ahead when it's shown again.
 const longest_frame_ms = 250.0
 
+// The line of sight that the label describes.
+type Aim = nowhere | ahead | pointer(x: F64, y: F64)
+
 var pointers = gestures.Pointers()
+var taps = gestures.Taps()
+var aim = Aim.nowhere
+var size = (1.0, 1.0)
+
+// This camera measures in the page's pixels, as the pointer does, and not in the canvas's.
+live lens = Camera(wanderer.pose, @size.0, @size.1)
+
+live aimed_at: (F64, F64)? = match @aim {
+  :nowhere => none
+  :ahead => (@lens.width / 2.0, @lens.horizon)
+  :pointer(x, y) => (x, y)
+}
+
+live in_sight = if @aimed_at is some((x, y)) { hoops.sight(@lens.eye, @lens.ray(x, y)) } else { [] }
 
 fn animate(canvas: HTMLCanvasElement) {
   pen = canvas.get_context("2d") else return
+  reduced_motion = window.match_media("(prefers-reduced-motion: reduce)")
   var last_frame = await Window.next_frame()
   loop {
     fit(canvas)
     picture.paint(pen, Camera(wanderer.pose, F64(canvas.width), F64(canvas.height)), journey.here)
     now = await Window.next_frame()
-    wanderer.advance(min(now - last_frame, longest_frame_ms) / 1000.0)
+    wanderer.advance(min(now - last_frame, longest_frame_ms) / 1000.0, reduced_motion.matches)
+    if keys.is_any_held { @aim = :ahead }
     last_frame = now
   }
 }
 
 fn fit(canvas: HTMLCanvasElement) {
   (width, height) = (F64(max(canvas.client_width, 1)), F64(max(canvas.client_height, 1)))
+  @size = (width, height)
   density = min(window.device_pixel_ratio, (max_pixels / (width * height)).sqrt())
   (across, down) = ((width * density).to_int_clamped(1), (height * density).to_int_clamped(1))
   if canvas.width != across { canvas.width = across }
@@ -36,12 +60,22 @@ fn fit(canvas: HTMLCanvasElement) {
 }
 
 fn move_pointer(event: PointerEvent) {
+  if not event.touch { @aim = :pointer(event.x, event.y) }
   motion = @pointers.move(event) else return
+  @aim = :nowhere
   if motion.pointer_count > 1 {
     wanderer.walk(motion.scale.ln() * 14.0, 0.0)
   } else {
     wanderer.circle(motion.dx * 3.0 / min(event.width, event.height))
     wanderer.look(0.0, motion.dy / event.height)
+  }
+}
+
+fn lift_pointer(event: PointerEvent) {
+  // The second half of a double click would aim from wherever the first had got to.
+  if not @pointers.lift(event) or @taps.is_double(event) { return }
+  if not wanderer.go_toward(@lens.ray(event.x, event.y)) {
+    toasts.show("There's no way there. Choose a view inside a hoop, or some open ground.")
   }
 }
 
@@ -53,13 +87,30 @@ fn turn_wheel(event: PointerEvent) {
 pub view Stage() {
   <canvas
     id="garden"
+    class.inviting={not @in_sight.is_empty()}
     role="img"
     aria-label="Three linked hoops, seen from {name_of(journey.here)}"
     on.mount={await animate(element)}
     on.pointerdown={@pointers.press(event)}
     on.pointermove={move_pointer(event)}
-    on.pointerup={@pointers.lift(event)}
+    on.pointerup={lift_pointer(event)}
+    on.pointerleave={@aim = :nowhere}
     on.pointercancel={@pointers.cancel(event)}
     on.wheel={turn_wheel(event)}
   ></canvas>
+  if @aimed_at is some((x, y)) and not @in_sight.is_empty() and not wanderer.is_gliding {
+    <SightLabel x={x} y={y}/>
+  }
+}
+
+view SightLabel(x: F64, y: F64) {
+  live world = journey.here.follow(@in_sight)
+
+  <div class="sight slip" style.left="{x}px" style.top="{y}px">
+    <p>
+      <strong>{name_of(@world)}</strong>
+      if not journey.book.has_visited(@world) { <em>" not yet visited"</em> }
+    </p>
+    <Route openings={@in_sight}/>
+  </div>
 }

@@ -1,25 +1,66 @@
 // Where the wanderer is standing, and what moves them.
 import ./journey
 import ./keys
+import ./rules/camera { Pose }
+import ./rules/flight { Flight }
+import ./rules/hoops
+import ./rules/pilot
+import ./rules/space { Vec }
 import ./rules/walking
 
 const meters_per_second = 7.0
 const radians_per_second = 1.6
 
 pub var pose = walking.start
+var glide: Flight? = none
 
-pub fn advance(seconds: F64) {
-  if not keys.is_any_held { return }
+pub live is_gliding = @glide is not none
+
+// With `skips_glides`, a glide is over in one frame.
+pub fn advance(seconds: F64, skips_glides: Bool) {
+  if edit @glide is some(glide) {
+    crossed = glide.advance(edit @pose, if skips_glides { 60.0 } else { seconds })
+    if glide.has_landed() { @glide = none }
+    journey.cross(crossed)
+  } else if keys.is_any_held {
+    obey_keys(seconds)
+  }
+}
+
+fn obey_keys(seconds: F64) {
   turn = radians_per_second * seconds
   look(keys.axis(:turn_right, :turn_left) * turn, keys.axis(:look_up, :look_down) * turn / 2.0)
   distance = meters_per_second * seconds
   walk(keys.axis(:forward, :backward) * distance, keys.axis(:right, :left) * distance)
 }
 
+// A glide can't be steered, so these three wait until it's over.
 pub fn walk(forward: F64, rightward: F64) {
-  journey.cross(walking.walk(edit @pose, forward, rightward))
+  if not @is_gliding { journey.cross(walking.walk(edit @pose, forward, rightward)) }
 }
 
-pub fn circle(angle: F64) { journey.cross(walking.circle(edit @pose, angle)) }
+pub fn circle(angle: F64) {
+  if not @is_gliding { journey.cross(walking.circle(edit @pose, angle)) }
+}
 
-pub fn look(rightward: F64, upward: F64) { walking.look(edit @pose, rightward, upward) }
+pub fn look(rightward: F64, upward: F64) {
+  if not @is_gliding { walking.look(edit @pose, rightward, upward) }
+}
+
+// Sets off for whatever is down a line of sight. Returns false if there's nowhere to go.
+pub fn go_toward(direction: Vec) -> Bool {
+  path = path_toward(@pose, direction) else return false
+  @glide = Flight(path)
+  true
+}
+
+fn path_toward(from: Pose, direction: Vec) -> List<Pose>? {
+  if not hoops.sight(from.eye, direction).is_empty() { return pilot.along_sight(from, direction) }
+  if direction.z >= 0.0 { return none }
+  pilot.stroll(from, from.eye.plus(direction.times(-from.eye.z / direction.z)))
+}
+
+// Comes down in the world that the wanderer is in now.
+pub fn stop() {
+  if @is_gliding and pilot.land(@pose) is some(path) { @glide = Flight(path) }
+}

@@ -65,8 +65,9 @@ fn stride_count(distance: F64) -> Int { (distance / longest_stride).ceil().to_in
 
 // A rim stops the walker. Sliding round it would take them off the line of sight that they set out
 // along, and perhaps into a world that they hadn't seen.
-fn stride(edit pose: Pose, take goal: Vec) -> List<Opening> {
-  if goal.radius() > garden_radius { goal = Vec.polar(goal.bearing(), garden_radius, goal.z) }
+fn stride(edit pose: Pose, wish: Vec) -> List<Opening> {
+  is_outside = wish.radius() > garden_radius
+  goal = if is_outside { Vec.polar(wish.bearing(), garden_radius, wish.z) } else { wish }
   if hoops.room_at(goal) < min(rim_clearance, hoops.room_at(pose.eye)) { return [] }
   move_eye(edit pose, goal)
 }
