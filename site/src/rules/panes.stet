@@ -10,8 +10,8 @@ pub const row_height = 2.0
 
 pub data Rect { left: F64, top: F64, right: F64, bottom: F64 }
 
-pub fn Rect.overlaps(self, other: Rect) -> Bool {
-  @left < other.right and other.left < @right and @top < other.bottom and other.top < @bottom
+pub fn Rect.is_near(self, x: F64, y: F64, margin: F64) -> Bool {
+  @left - margin < x < @right + margin and @top - margin < y < @bottom + margin
 }
 
 // All of the picture that one world gets. The strips' edges are on whole pixels.

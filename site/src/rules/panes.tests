@@ -9,8 +9,7 @@ fn camera_at(edit rng: Rng, eye: Vec) -> Camera {
 }
 
 fn shown_at(panes: [Pane], x: F64, y: F64) -> List<World> {
-  pixel = Rect { left: x, top: y, right: x, bottom: y }
-  panes.flat_map(pane => pane.strips.filter(it => it.overlaps(pixel)).map(_ => pane.world))
+  panes.flat_map(pane => pane.strips.filter(it => it.is_near(x, y, 0.0)).map(_ => pane.world))
 }
 
 test "each pixel goes to one world, which is the one down its line of sight" (
