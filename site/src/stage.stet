@@ -42,7 +42,13 @@ fn animate(canvas: HTMLCanvasElement) {
   var last_frame = await Window.next_frame()
   loop {
     fit(canvas)
-    picture.paint(pen, Camera(wanderer.pose, F64(canvas.width), F64(canvas.height)), journey.here)
+    seconds = if reduced_motion.matches { 0.0 } else { last_frame / 1000.0 }
+    picture.paint(
+      pen,
+      Camera(wanderer.pose, F64(canvas.width), F64(canvas.height)),
+      journey.here,
+      seconds,
+    )
     now = await Window.next_frame()
     wanderer.advance(min(now - last_frame, longest_frame_ms) / 1000.0, reduced_motion.matches)
     if keys.is_any_held { @aim = :ahead }

@@ -6,18 +6,31 @@ import ../rules/worlds { World }
 import ./ground
 import ./palettes { palette_of }
 import ./rims
+import ./scenery { Cutouts }
 import ./sky
 
-pub fn paint(pen: CanvasRenderingContext2D, camera: Camera, here: World) {
+var cutouts = Cutouts()
+
+// `seconds` drives the wind and the weather.
+pub fn paint(pen: CanvasRenderingContext2D, camera: Camera, here: World, seconds: F64) {
+  paint_panes(pen, camera, panes.divide(camera, here), seconds)
+  rims.paint(pen, camera)
+}
+
+fn paint_panes(pen: CanvasRenderingContext2D, camera: Camera, shown: [Pane], seconds: F64) {
   plan = ground.Plan(camera)
-  for pane in panes.divide(camera, here) {
+  seen = scenery.sightings(camera, seconds)
+  for pane in shown {
     pen.save()
     clip_to(pen, pane)
-    paint_world(pen, camera, pane, plan)
+    if pane.bounds.top <= camera.horizon { sky.paint(pen, camera, pane) }
+    if pane.bounds.bottom > camera.horizon {
+      ground.paint(pen, camera, plan, palette_of(pane.world))
+    }
+
+    @cutouts.paint(pen, pane, seen)
     pen.restore()
   }
-
-  rims.paint(pen, camera)
 }
 
 fn clip_to(pen: CanvasRenderingContext2D, pane: Pane) {
@@ -27,9 +40,4 @@ fn clip_to(pen: CanvasRenderingContext2D, pane: Pane) {
   }
 
   pen.clip()
-}
-
-fn paint_world(pen: CanvasRenderingContext2D, camera: Camera, pane: Pane, plan: ground.Plan) {
-  if pane.bounds.top <= camera.horizon { sky.paint(pen, camera, pane) }
-  if pane.bounds.bottom > camera.horizon { ground.paint(pen, camera, plan, palette_of(pane.world)) }
 }
