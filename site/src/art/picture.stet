@@ -13,24 +13,29 @@ var cutouts = Cutouts()
 
 // `seconds` drives the wind and the weather.
 pub fn paint(pen: CanvasRenderingContext2D, camera: Camera, here: World, seconds: F64) {
-  paint_panes(pen, camera, panes.divide(camera, here), seconds)
-  rims.paint(pen, camera)
-}
-
-fn paint_panes(pen: CanvasRenderingContext2D, camera: Camera, shown: [Pane], seconds: F64) {
   plan = ground.Plan(camera)
   seen = scenery.sightings(camera, seconds)
-  for pane in shown {
+  beyond = seen.filter(it => not it.is_before_hoops)
+  for pane in panes.divide(camera, here) {
     pen.save()
     clip_to(pen, pane)
-    if pane.bounds.top <= camera.horizon { sky.paint(pen, camera, pane) }
-    if pane.bounds.bottom > camera.horizon {
-      ground.paint(pen, camera, plan, palette_of(pane.world))
-    }
-
-    @cutouts.paint(pen, pane, seen)
+    paint_land(pen, camera, pane, plan)
+    @cutouts.paint(pen, pane, beyond)
     pen.restore()
   }
+
+  rims.paint(pen, camera)
+  @cutouts.paint(pen, whole_picture(camera, here), seen.filter(it => it.is_before_hoops))
+}
+
+fn paint_land(pen: CanvasRenderingContext2D, camera: Camera, pane: Pane, plan: ground.Plan) {
+  if pane.bounds.top <= camera.horizon { sky.paint(pen, camera, pane) }
+  if pane.bounds.bottom > camera.horizon { ground.paint(pen, camera, plan, palette_of(pane.world)) }
+}
+
+fn whole_picture(camera: Camera, world: World) -> Pane {
+  bounds = panes.Rect { left: 0.0, top: 0.0, right: camera.width, bottom: camera.height }
+  Pane { world, strips: [bounds], bounds }
 }
 
 fn clip_to(pen: CanvasRenderingContext2D, pane: Pane) {

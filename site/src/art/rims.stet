@@ -7,7 +7,7 @@ import ../rules/space { Vec }
 import ../rules/worlds { Hoop }
 import ./color { Color, css, mix }
 
-const links_per_hoop = 120
+const links_per_hoop = 160
 
 // A short straight piece of a rim. Painting these from far to near weaves the hoops together.
 data Link { from: Vec, to: Vec, light: Text, body: Text, shade: Text }
@@ -42,9 +42,16 @@ fn paint_link(pen: CanvasRenderingContext2D, camera: Camera, link: Link) {
   (from, to) = (camera.project(link.from), camera.project(link.to))
   across = (to.y - from.y).atan2(to.x - from.x) + pi / 2.0
   pen.fill_style = shine(pen, link, from, to, across)
+
+  // A link's ends look rounder the more that it points at the eye.
+  roundness =
+    max(link.to.minus(link.from).unit().dot(link.from.minus(camera.eye).unit()).powi(4), 0.2)
   pen.begin_path()
-  pen.arc(from.x, from.y, from.scale * rim_radius, across, across + pi)
-  pen.arc(to.x, to.y, to.scale * rim_radius, across + pi, across)
+  for (end, angle) in [(from, across), (to, across + pi)] {
+    radius = end.scale * rim_radius
+    pen.ellipse(end.x, end.y, radius, radius * roundness, angle, 0, pi)
+  }
+
   pen.fill()
 }
 
