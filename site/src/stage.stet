@@ -6,13 +6,11 @@ import ./art/picture
 import ./journey
 import ./keys
 import ./names { name_of }
+import ./resolution { Resolution }
 import ./route { Route }
 import ./rules/camera { Camera }
 import ./rules/hoops
 import ./wanderer
-
-// On a large, sharp screen the canvas is coarser than the screen, so that frames stay quick.
-const max_pixels = 2_400_000.0
 
 // A hidden tab gets no frames, and shouldn't leap ahead when it's shown again.
 const longest_frame_ms = 250.0
@@ -39,9 +37,10 @@ live in_sight = if @aimed_at is some((x, y)) { hoops.sight(@lens.eye, @lens.ray(
 fn animate(canvas: HTMLCanvasElement) {
   pen = canvas.get_context("2d") else return
   reduced_motion = window.match_media("(prefers-reduced-motion: reduce)")
+  var quality = Resolution()
   var last_frame = await Window.next_frame()
   loop {
-    fit(canvas)
+    fit(canvas, quality)
     seconds = if reduced_motion.matches { 0.0 } else { last_frame / 1000.0 }
     picture.paint(
       pen,
@@ -52,14 +51,15 @@ fn animate(canvas: HTMLCanvasElement) {
     now = await Window.next_frame()
     wanderer.advance(min(now - last_frame, longest_frame_ms) / 1000.0, reduced_motion.matches)
     if keys.is_any_held { @aim = :ahead }
+    quality.record_frame(now - last_frame)
     last_frame = now
   }
 }
 
-fn fit(canvas: HTMLCanvasElement) {
+fn fit(canvas: HTMLCanvasElement, quality: Resolution) {
   (width, height) = (F64(max(canvas.client_width, 1)), F64(max(canvas.client_height, 1)))
   @size = (width, height)
-  density = min(window.device_pixel_ratio, (max_pixels / (width * height)).sqrt())
+  density = quality.density(width * height, window.device_pixel_ratio)
   (across, down) = ((width * density).to_int_clamped(1), (height * density).to_int_clamped(1))
   if canvas.width != across { canvas.width = across }
   if canvas.height != down { canvas.height = down }

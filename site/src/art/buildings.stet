@@ -11,6 +11,7 @@ fn arch(edit d: Drawing, middle: F64, bottom: F64, width: F64, height: F64) {
 }
 
 pub fn cottage(edit d: Drawing) {
+  d.make_room((70.0, 0.0))
   d.ink(:body)
   block(edit d, 14.0, 0.0, 100.0, 48.0)
   block(edit d, 38.0, 70.0, 10.0, 28.0)

@@ -11,9 +11,18 @@ pub type Point = (F64, F64)
 // `outline` is an SVG path.
 pub data Layer { ink: Ink, outline: Text }
 
-pub type Drawing { pub readonly layers: List<Layer>, rng: Rng }
+// How far a drawing reaches to either side, down and up.
+pub data Extent { side: F64, bottom: F64, top: F64 }
 
-pub fn Drawing.new(seed: Int) -> Drawing { Drawing { layers: [], rng: random.new(seed) } }
+pub type Drawing { pub readonly layers: List<Layer>, pub readonly extent: Extent, rng: Rng }
+
+pub fn Drawing.new(seed: Int) -> Drawing {
+  Drawing {
+    layers: [],
+    extent: Extent { side: 30.0, bottom: -3.0, top: 110.0 },
+    rng: random.new(seed),
+  }
+}
 
 // A number between two others, so that no two drawings of a plant are the same.
 pub fn Drawing.vary(edit self, low: F64, high: F64) -> F64 { low + (high - low) * @rng.float() }
@@ -36,16 +45,28 @@ pub fn toward(from: Point, angle: F64, length: F64) -> Point {
 // Starts a new layer, on top of the others.
 pub fn Drawing.ink(edit self, ink: Ink) { @layers.push(Layer { ink, outline: "" }) }
 
-// Shapes that overlap in one layer have to go round counterclockwise, or they cut holes.
+// Shapes that overlap in one layer have to go round counterclockwise, or they cut holes. If the
+// outline reaches beyond the rest of the drawing, call `make_room` for it.
 pub fn Drawing.path(edit self, outline: Str) { @layers[@layers.size - 1].outline.add(outline) }
+
+pub fn Drawing.make_room(edit self, center: Point, wide: F64 = 0.0, tall: F64 = 0.0) {
+  margin = 3.0
+  @extent.side = max(@extent.side, center.0.abs() + wide + margin)
+  @extent.bottom = min(@extent.bottom, center.1 - tall - margin)
+  @extent.top = max(@extent.top, center.1 + tall + margin)
+}
 
 fn text(point: Point) -> Text { "{point.0.to_fixed(1)} {point.1.to_fixed(1)}" }
 
-pub fn Drawing.polygon(edit self, corners: [Point]) { @path("M{corners.map(text).join("L")}Z") }
+pub fn Drawing.polygon(edit self, corners: [Point]) {
+  for corner in corners { @make_room(corner) }
+  @path("M{corners.map(text).join("L")}Z")
+}
 
 pub fn Drawing.oval(edit self, center: Point, wide: F64, tall: F64) {
   (left, right) = (text((center.0 - wide, center.1)), text((center.0 + wide, center.1)))
   radii = text((wide, tall))
+  @make_room(center, wide: wide, tall: tall)
   @path("M{left}A{radii} 0 0 1 {right}A{radii} 0 0 1 {left}Z")
 }
 
@@ -72,7 +93,9 @@ pub fn Drawing.leaf(edit self, from: Point, angle: F64, length: F64, width: F64,
   middle = toward(from, angle, length * 0.6)
   side = angle + curl + tau / 4.0
   (right, left) = (text(toward(middle, side, width)), text(toward(middle, side, -width)))
-  @path("M{text(from)}Q{right} {text(toward(from, angle + curl, length))}Q{left} {text(from)}Z")
+  tip = toward(from, angle + curl, length)
+  for point in [from, middle, tip] { @make_room(point) }
+  @path("M{text(from)}Q{right} {text(tip)}Q{left} {text(from)}Z")
 }
 
 // Lights, each in a soft glow.

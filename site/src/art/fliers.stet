@@ -33,6 +33,7 @@ pub fn fish(edit d: Drawing) {
 }
 
 pub fn whale(edit d: Drawing) {
+  d.make_room((80.0, 0.0))
   d.ink(:shade)
   d.path("M70 44C70 74 10 68 -20 56Q-42 48 -54 58L-56 74L-64 60L-80 56L-62 50C-40 18 70 14 70 44Z")
   d.leaf((26.0, 32.0), 3.9, 30.0, 9.0)
@@ -81,6 +82,7 @@ pub fn gem(edit d: Drawing) {
 }
 
 pub fn planet(edit d: Drawing) {
+  d.make_room((60.0, 0.0))
   d.ink(:accent)
   d.disc((0.0, 50.0), 30.0)
   d.ink(:shade)

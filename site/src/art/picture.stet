@@ -16,9 +16,11 @@ pub fn paint(pen: CanvasRenderingContext2D, camera: Camera, here: World, seconds
   plan = ground.Plan(camera)
   seen = scenery.sightings(camera, seconds)
   beyond = seen.filter(it => not it.is_before_hoops)
-  for pane in panes.divide(camera, here) {
+  for number, pane in panes.divide(camera, here).sorted_by(it => -it.bounds.area()) {
     pen.save()
-    clip_to(pen, pane)
+
+    // Clipping is slow, and the other panes will cover whatever the largest spills.
+    if number > 0 { clip_to(pen, pane) }
     paint_land(pen, camera, pane, plan)
     @cutouts.paint(pen, pane, beyond)
     pen.restore()

@@ -3,6 +3,7 @@ import math { tau }
 import ./drawing { Drawing, Ink, toward }
 
 pub fn bush(edit d: Drawing) {
+  d.make_room((64.0, 0.0))
   d.ink(:shade)
   d.path("M62 0C70 70 -70 70 -62 0Z")
   d.blobs(9, (0.0, 48.0), 42.0, 22.0, 24.0)

@@ -10,6 +10,8 @@ pub const row_height = 2.0
 
 pub data Rect { left: F64, top: F64, right: F64, bottom: F64 }
 
+pub fn Rect.area(self) -> F64 { (@right - @left) * (@bottom - @top) }
+
 pub fn Rect.is_near(self, x: F64, y: F64, margin: F64) -> Bool {
   @left - margin < x < @right + margin and @top - margin < y < @bottom + margin
 }
