@@ -88,13 +88,13 @@ fn plant(edit rng: Rng, role: Role, foot: Vec, height: F64) -> Prop {
 
 fn heavens(edit rng: Rng) -> List<Prop> {
   var drifting = List<Prop>()
-  for i in 0..18 {
-    foot = Vec.polar(F64(i) * tau / 18.0, 400.0, 70.0 + F64(i * 2 % 5) * 42.0)
-    drifting.push(plant(edit rng, :cloud, foot, 62.0))
+  for i in 0..25 {
+    foot = Vec.polar(F64(i) * tau / 25.0, 400.0, 70.0 + F64(i * 2 % 5) * 46.0)
+    drifting.push(plant(edit rng, :cloud, foot, 56.0))
   }
 
-  for i in 0..36 {
-    foot = Vec.polar(F64(i) * tau / 36.0, vary(edit rng, 30.0, 50.0), 14.0 + F64(i * 3 % 7) * 3.6)
+  for i in 0..63 {
+    foot = Vec.polar(F64(i) * tau / 63.0, vary(edit rng, 31.0, 48.0), 14.0 + F64(i * 3 % 7) * 4.4)
     drifting.push(plant(edit rng, :flier, foot, 3.4))
   }
 

@@ -8,6 +8,7 @@ import ./palettes { palette_of }
 import ./rims
 import ./scenery { Cutouts }
 import ./sky
+import ./weather
 
 var cutouts = Cutouts()
 
@@ -23,6 +24,7 @@ pub fn paint(pen: CanvasRenderingContext2D, camera: Camera, here: World, seconds
     if number > 0 { clip_to(pen, pane) }
     paint_land(pen, camera, pane, plan)
     @cutouts.paint(pen, pane, beyond)
+    weather.paint(pen, camera, pane, seconds)
     pen.restore()
   }
 
