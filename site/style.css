@@ -32,3 +32,33 @@ h1, h2, h3 {
 .hoop-azure { --hoop: #2168d0 }
 
 .toasts { --toasts-inset: auto auto 5rem 1rem }
+
+.route {
+  display: flex;
+  flex-wrap: wrap;
+  gap: 3px;
+}
+
+.crossing {
+  padding: 0 0.45rem;
+  border: 1.5px solid var(--hoop);
+  border-radius: 1rem;
+  color: white;
+  background: var(--hoop);
+  font: 600 0.72rem/1.5 var(--font-sans);
+  white-space: nowrap;
+}
+
+.half-high {
+  border-style: dashed;
+  color: var(--hoop);
+  background: white;
+}
+
+.postcard {
+  display: block;
+  width: 100%;
+  border: 2px solid white;
+  border-radius: 4px;
+  box-shadow: 0 1px 3px rgb(0 0 0 / 0.3);
+}

@@ -1,5 +1,6 @@
 .page {
   display: grid;
+  grid-template: minmax(0, 1fr) / minmax(0, 1fr) 22.5rem;
   height: 100dvh;
   color: var(--ink);
 }
@@ -23,4 +24,30 @@ main {
 .whereabouts p {
   color: var(--faded-ink);
   font: italic 0.9rem/1.3 var(--font-heading);
+}
+
+@media (orientation: portrait) {
+  .page {
+    grid-template: 62dvh minmax(0, 1fr) / minmax(0, 1fr);
+  }
+}
+
+@media (max-width: 820px), (max-height: 520px) {
+  main {
+    font-size: 0.8rem;
+  }
+
+  .whereabouts {
+    inset: 0.5rem auto auto 0.5rem;
+    max-width: none;
+    padding: 0.3rem 0.7rem;
+  }
+
+  .whereabouts h2 {
+    font-size: 1.1rem;
+  }
+
+  .whereabouts p {
+    display: none;
+  }
 }

@@ -2,7 +2,9 @@ import widgets/toasts
 import ./journey
 import ./keys
 import ./names { motto_of, name_of }
+import ./sidebar { Sidebar }
 import ./stage { Stage }
+import ./trail { Trail }
 import ./wanderer
 
 view Page() {
@@ -18,7 +20,9 @@ view Page() {
         <h2 id="here">{name_of(journey.here)}</h2>
         <p>{motto_of(journey.here)}</p>
       </hgroup>
+      <Trail/>
     </main>
+    <Sidebar/>
     <toasts.ToastList/>
   </div>
 }

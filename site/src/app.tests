@@ -1,12 +1,13 @@
-import test_tabs { wait }
-import ./visitor { arrive, garden, here, hold }
+import test_tabs { TestColor, wait }
+import ./visitor { arrive, garden, here, hold, pixel }
 
 with test_tabs
 
-test "the page opens on the blue sky of home" {
+test "the page opens on the gravel path at home" {
   tab = arrive()
-  sky = tab.color_at(garden(), 5.0, 5.0)
-  expect here(tab) == "Home" and sky.b > 200 and sky.r < 100
+  (x, y) = pixel(tab, 0.0, 0.45)
+  expect tab.color_at(garden(), x, y) == TestColor { r: 0xe8, g: 0xd8, b: 0xae, a: 255 }
+  expect here(tab) == "Home"
 }
 
 test "walking through the hoops leaves home, and walking backward returns" {

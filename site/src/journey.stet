@@ -2,8 +2,10 @@
 import storage
 import ./rules/notebook { Notebook }
 import ./rules/worlds { Opening }
+import ./wanderer
 
-live saved = storage.slot("notebook", Notebook())
+// Tabs share one notebook. When another changes it, this tab's plans start from the wrong world.
+live saved = storage.slot("notebook", Notebook(), on.outside_change: wanderer.stop())
 
 pub live book = @saved.value
 pub live here = @book.here()

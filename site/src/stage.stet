@@ -7,7 +7,7 @@ import ./journey
 import ./keys
 import ./names { name_of }
 import ./resolution { Resolution }
-import ./route { Route }
+import ./chips { Chips }
 import ./rules/camera { Camera }
 import ./rules/hoops
 import ./wanderer
@@ -19,7 +19,7 @@ const longest_frame_ms = 250.0
 type Aim = nowhere | ahead | pointer(x: F64, y: F64)
 
 var pointers = gestures.Pointers()
-var taps = gestures.Taps()
+var was_tap = false
 var aim = Aim.nowhere
 var size = (1.0, 1.0)
 
@@ -35,21 +35,25 @@ live aimed_at: (F64, F64)? = match @aim {
 live in_sight = if @aimed_at is some((x, y)) { hoops.sight(@lens.eye, @lens.ray(x, y)) } else { [] }
 
 fn animate(canvas: HTMLCanvasElement) {
-  pen = canvas.get_context("2d") else return
+  pen = canvas.get_context("2d", alpha: false) else return
   reduced_motion = window.match_media("(prefers-reduced-motion: reduce)")
   var quality = Resolution()
+  var painted: picture.Scene? = none
   var last_frame = await Window.next_frame()
   loop {
     fit(canvas, quality)
-    seconds = if reduced_motion.matches { 0.0 } else { last_frame / 1000.0 }
-    picture.paint(
-      pen,
-      Camera(wanderer.pose, F64(canvas.width), F64(canvas.height)),
-      journey.here,
-      seconds,
-    )
+    scene = picture.Scene {
+      camera: Camera(wanderer.pose, F64(canvas.width), F64(canvas.height)),
+      here: journey.here,
+      seconds: if reduced_motion.matches { 0.0 } else { last_frame / 1000.0 },
+    }
+
+    if painted != scene { picture.paint(pen, scene) }
+    painted = scene
+
     now = await Window.next_frame()
-    wanderer.advance(min(now - last_frame, longest_frame_ms) / 1000.0, reduced_motion.matches)
+    seconds = min(now - last_frame, longest_frame_ms) / 1000.0
+    wanderer.advance(seconds, if reduced_motion.matches { :cut } else { :smooth })
     if keys.is_any_held { @aim = :ahead }
     quality.record_frame(now - last_frame)
     last_frame = now
@@ -77,9 +81,10 @@ fn move_pointer(event: PointerEvent) {
   }
 }
 
-fn lift_pointer(event: PointerEvent) {
-  // The second half of a double click would aim from wherever the first had got to.
-  if not @pointers.lift(event) or @taps.is_double(event) { return }
+fn click(event: PointerEvent) {
+  // The second half of a double click would undo whatever the first had begun, even on a button
+  // that has since moved away.
+  if not @was_tap or event.click_count > 1 { return }
   if not wanderer.go_toward(@lens.ray(event.x, event.y)) {
     toasts.show("There's no way there. Choose a view inside a hoop, or some open ground.")
   }
@@ -99,7 +104,8 @@ pub view Stage() {
     on.mount={await animate(element)}
     on.pointerdown={@pointers.press(event)}
     on.pointermove={move_pointer(event)}
-    on.pointerup={lift_pointer(event)}
+    on.pointerup={@was_tap = @pointers.lift(event)}
+    on.click={click(event)}
     on.pointerleave={@aim = :nowhere}
     on.pointercancel={@pointers.cancel(event)}
     on.wheel={turn_wheel(event)}
@@ -117,6 +123,6 @@ view SightLabel(x: F64, y: F64) {
       <strong>{name_of(@world)}</strong>
       if not journey.book.has_visited(@world) { <em>" not yet visited"</em> }
     </p>
-    <Route openings={@in_sight}/>
+    <Chips openings={@in_sight}/>
   </div>
 }

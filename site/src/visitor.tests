@@ -1,12 +1,12 @@
 // Steps and questions that the page tests share.
-import test_tabs { BrowserTab, css, open_blank_tab, wait }
+import test_tabs { BrowserTab, becomes_true, css, open_blank_tab, wait }
 
 pub fn garden() -> Text { css("#garden") }
 
 // Every frame is really painted, so the tests use a small window and few frames.
 pub fn arrive() -> BrowserTab {
   tab = open_blank_tab()
-  tab.resize(900, 500)
+  tab.resize(820, 420)
   tab.set_frame_rate(4)
   tab.visit("/")
   wait(500ms)
@@ -37,3 +37,21 @@ pub fn click_at(tab: BrowserTab, x: F64, y: F64) {
   tab.pointer_down()
   tab.pointer_up()
 }
+
+// With reduced motion, each crossing takes three frames and not several seconds.
+pub fn arrive_in_a_hurry() -> BrowserTab {
+  tab = arrive()
+  tab.set_reduced_motion(true)
+  tab
+}
+
+pub fn cross(tab: BrowserTab, openings: [Str]) {
+  for opening in openings { tab.press_in("Go through {opening}", "enter") }
+  settle(tab)
+}
+
+pub fn settle(tab: BrowserTab) {
+  expect becomes_true(60s, () => not tab.is_visible(css("#ahead")))
+}
+
+pub fn tally(tab: BrowserTab) -> Text { tab.texts(css(".tally strong, .tally span")).join(", ") }

@@ -2,11 +2,12 @@
 import ./journey
 import ./keys
 import ./rules/camera { Pose }
-import ./rules/flight { Flight }
+import ./rules/flight { Flight, Pace }
 import ./rules/hoops
 import ./rules/pilot
 import ./rules/space { Vec }
 import ./rules/walking
+import ./rules/worlds { Opening }
 
 const meters_per_second = 7.0
 const radians_per_second = 1.6
@@ -14,14 +15,19 @@ const radians_per_second = 1.6
 pub var pose = walking.start
 var glide: Flight? = none
 
+// The crossings that the wanderer has set out to make, and hasn't made yet.
+pub var ahead: List<Opening> = []
+
 pub live is_gliding = @glide is not none
 
-// With `skips_glides`, a glide is over in one frame.
-pub fn advance(seconds: F64, skips_glides: Bool) {
+pub fn advance(seconds: F64, pace: Pace) {
   if edit @glide is some(glide) {
-    crossed = glide.advance(edit @pose, if skips_glides { 60.0 } else { seconds })
+    crossed = glide.advance(edit @pose, seconds, pace)
     if glide.has_landed() { @glide = none }
+    @ahead.remove_range(0, min(crossed.size, @ahead.size))
     journey.cross(crossed)
+  } else if @ahead.first() is some(opening) {
+    if pilot.through(@pose, opening) is some(path) { @glide = Flight(path) } else { stop() }
   } else if keys.is_any_held {
     obey_keys(seconds)
   }
@@ -51,6 +57,7 @@ pub fn look(rightward: F64, upward: F64) {
 pub fn go_toward(direction: Vec) -> Bool {
   path = path_toward(@pose, direction) else return false
   @glide = Flight(path)
+  @ahead = hoops.sight(@pose.eye, direction)
   true
 }
 
@@ -60,7 +67,16 @@ fn path_toward(from: Pose, direction: Vec) -> List<Pose>? {
   pilot.stroll(from, from.eye.plus(direction.times(-from.eye.z / direction.z)))
 }
 
+// Drops any other plans, and makes these crossings.
+pub fn follow(way: [Opening]) {
+  stop()
+  @ahead = way
+}
+
+pub fn then_cross(opening: Opening) { @ahead.push(opening) }
+
 // Comes down in the world that the wanderer is in now.
 pub fn stop() {
+  @ahead = []
   if @is_gliding and pilot.land(@pose) is some(path) { @glide = Flight(path) }
 }

@@ -1,7 +1,8 @@
 // Paints a whole frame: each world in its own pane, and then the hoops.
 import browser
-import ../rules/camera { Camera }
+import ../rules/camera { Camera, Pose }
 import ../rules/panes { Pane }
+import ../rules/space { Vec }
 import ../rules/worlds { World }
 import ./ground
 import ./palettes { palette_of }
@@ -13,7 +14,10 @@ import ./weather
 var cutouts = Cutouts()
 
 // `seconds` drives the wind and the weather.
-pub fn paint(pen: CanvasRenderingContext2D, camera: Camera, here: World, seconds: F64) {
+pub data Scene { camera: Camera, here: World, seconds: F64 }
+
+pub fn paint(pen: CanvasRenderingContext2D, scene: Scene) {
+  Scene { camera, here, seconds } = scene
   plan = ground.Plan(camera)
   seen = scenery.sightings(camera, seconds)
   beyond = seen.filter(it => not it.is_before_hoops)
@@ -30,6 +34,14 @@ pub fn paint(pen: CanvasRenderingContext2D, camera: Camera, here: World, seconds
 
   rims.paint(pen, camera)
   @cutouts.paint(pen, whole_picture(camera, here), seen.filter(it => it.is_before_hoops))
+}
+
+// A view up the path to the cottage, with the hoops behind the eye.
+pub fn paint_postcard(pen: CanvasRenderingContext2D, world: World, width: F64, height: F64) {
+  camera = Camera(Pose { eye: Vec.polar(1.0, 10.0, 3.0), heading: 1.05, tilt: 0.24 }, width, height)
+  pane = whole_picture(camera, world)
+  paint_land(pen, camera, pane, ground.Plan(camera))
+  @cutouts.paint(pen, pane, scenery.sightings(camera, 0.0))
 }
 
 fn paint_land(pen: CanvasRenderingContext2D, camera: Camera, pane: Pane, plan: ground.Plan) {

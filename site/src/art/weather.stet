@@ -17,29 +17,30 @@ fn scatter_specks() -> List<Vec> {
 }
 
 // `length` and `width` are a speck's radii. It spins and sways if it `flutters`.
-table Weather | color: Str | count: Int | wind: F64 | rise: F64 | length: F64 | width: F64 | flutters: Bool {
-  snow | "#ffffff" | 1500 | 0.5 | -1.1 | 0.04 | 0.035 | true
-  rain | "#d9ecf280" | 1500 | 0.0 | -13.0 | 0.3 | 0.008 | false
-  leaves | "#c2401c" | 700 | 1.6 | -0.9 | 0.1 | 0.045 | true
-  petals | "#fff0f6" | 1100 | 1.2 | -0.6 | 0.06 | 0.033 | true
-  fireflies | "#e6ff8acc" | 500 | 0.1 | 0.1 | 0.03 | 0.03 | true
-  spores | "#7ffbe0b0" | 600 | 0.1 | 0.35 | 0.03 | 0.03 | true
-  sparks | "#ffb347" | 1000 | 0.8 | 2.0 | 0.045 | 0.018 | true
-  bubbles | "#dcffff60" | 600 | 0.0 | 1.0 | 0.06 | 0.06 | true
-  sand | "#fff3d0a0" | 800 | 7.0 | 0.0 | 0.015 | 0.03 | false
+table Weather | color: Str | count: Int | wind: F64 | rise: F64 | length: F64 | width: F64
+    | flutters: Bool {
+  snow      | "#ffffff"   | 1500 | 0.5 | -1.1  | 0.04  | 0.035 | true
+  rain      | "#d9ecf280" | 1500 | 0.0 | -13.0 | 0.3   | 0.008 | false
+  leaves    | "#c2401c"   | 700  | 1.6 | -0.9  | 0.1   | 0.045 | true
+  petals    | "#fff0f6"   | 1100 | 1.2 | -0.6  | 0.06  | 0.033 | true
+  fireflies | "#e6ff8acc" | 500  | 0.1 | 0.1   | 0.03  | 0.03  | true
+  spores    | "#7ffbe0b0" | 600  | 0.1 | 0.35  | 0.03  | 0.03  | true
+  sparks    | "#ffb347"   | 1000 | 0.8 | 2.0   | 0.045 | 0.018 | true
+  bubbles   | "#dcffff60" | 600  | 0.0 | 1.0   | 0.06  | 0.06  | true
+  sand      | "#fff3d0a0" | 800  | 7.0 | 0.0   | 0.015 | 0.03  | false
 }
 
 table weather_of(world: World) -> Weather? {
-  :snow => :snow
-  :flood => :rain
-  :autumn => :leaves
-  :blossom => :petals
-  :jungle => :fireflies
+  :snow       => :snow
+  :flood      => :rain
+  :autumn     => :leaves
+  :blossom    => :petals
+  :jungle     => :fireflies
   :toadstools => :spores
-  :embers => :sparks
-  :reef => :bubbles
-  :dunes => :sand
-  _ => none
+  :embers     => :sparks
+  :reef       => :bubbles
+  :dunes      => :sand
+  _           => none
 }
 
 pub fn paint(pen: CanvasRenderingContext2D, camera: Camera, pane: Pane, seconds: F64) {

@@ -8,6 +8,9 @@ const meters_per_second = 13.0
 // Turning by a radian takes as long as going this far, so that the view never whips round.
 const meters_per_radian = 4.0
 
+// A cut is for those who'd rather see no motion. It pauses first, so a run of cuts doesn't flash.
+pub type Pace = smooth | cut
+
 pub type Flight {
   path: List<Pose>,
   // How far along the path each of its poses is.
@@ -32,10 +35,13 @@ pub fn Flight.has_landed(self) -> Bool { @next >= @path.size }
 
 // Returns the openings that were crossed. A long frame still visits every corner of the path, since
 // cutting one might cross an opening that the path goes round.
-pub fn Flight.advance(edit self, edit pose: Pose, seconds: F64) -> List<Opening> {
+pub fn Flight.advance(edit self, edit pose: Pose, seconds: F64, pace: Pace) -> List<Opening> {
   @seconds += seconds
   length = @distances[@distances.size - 1]
-  flown = length * ease(@seconds / (0.4 + length / meters_per_second))
+  flown = match pace {
+    :smooth => length * ease(@seconds / (0.4 + length / meters_per_second))
+    :cut => if @seconds < 0.4 { 0.0 } else { length }
+  }
 
   var crossed = List<Opening>()
   while not @has_landed() and @distances[@next] <= flown {

@@ -8,7 +8,7 @@ fn fly(edit rng: Rng, take pose: Pose, path: List<Pose>?) -> List<Opening> {
   var trip = Flight(path else panic("no path was found"))
   var crossed = List<Opening>()
   while not trip.has_landed() {
-    crossed += trip.advance(edit pose, between(edit rng, 0.0, 0.25))
+    crossed += trip.advance(edit pose, between(edit rng, 0.0, 0.25), :smooth)
     expect pose.eye.z > 0.1
   }
 

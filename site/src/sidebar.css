@@ -1,0 +1,43 @@
+aside {
+  display: flex;
+  flex-direction: column;
+  gap: 0.9rem;
+  padding: 1.1rem 1.2rem;
+  overflow-y: auto;
+  background: var(--paper);
+}
+
+h1 {
+  font-size: 1.4rem;
+}
+
+header p {
+  margin: 0.3rem 0 0;
+  color: var(--faded-ink);
+}
+
+.tally {
+  display: flex;
+  flex-wrap: wrap;
+  justify-content: space-between;
+  gap: 0.3rem;
+}
+
+.tally progress {
+  width: 100%;
+}
+
+.openings {
+  display: grid;
+  grid-template-columns: repeat(3, 1fr);
+  gap: 0.35rem;
+}
+
+.openings button {
+  min-height: 2rem;
+  font-size: 0.8rem;
+}
+
+.openings button:hover {
+  filter: brightness(0.92);
+}

@@ -1,0 +1,72 @@
+import test_tabs { css, wait }
+import ./visitor { arrive, arrive_in_a_hurry, click_at, cross, here, settle, tally }
+
+with test_tabs
+
+test "the order of two crossings decides the world, and both routes are noted" {
+  tab = arrive_in_a_hurry()
+  cross(tab, ["low Gold", "low Ruby"])
+  expect here(tab) == "Lantern Night"
+  expect tab.texts(css("#behind")) == ["From home low Gold low Ruby"]
+  cross(tab, ["low Ruby", "low Gold", "low Ruby", "low Gold"])
+  expect here(tab) == "Sunflowers"
+  expect tally(tab) == "5 of 16 gardens, 6 crossings"
+  expect tab.has_text(css(".missing"), "11 gardens still to find")
+  expect tab.texts(css(".entries li")) == [
+    "Home Go",
+    "Overgrown low Gold Go",
+    "Lantern Night low Gold low Ruby Go",
+    "Snowfall low Ruby Go",
+    "Sunflowers low Ruby low Gold Here",
+  ]
+}
+
+test "Go leads from one noted world to another" {
+  tab = arrive_in_a_hurry()
+  cross(tab, ["high Gold", "low Azure", "low Azure", "high Ruby"])
+  tab.click("Go to Crystal")
+  expect tab.texts(css("#ahead")) == ["Ahead high Ruby low Azure"]
+  settle(tab)
+  expect here(tab) == "Crystal" and tab.is_disabled("Go to Crystal")
+}
+
+test "a long trail is retraced in reverse, even after a double click" {
+  tab = arrive_in_a_hurry()
+  cross(tab, ["low Gold", "low Ruby", "low Gold", "low Ruby", "low Gold", "high Ruby", "low Azure"])
+  expect tab.texts(css("#behind"))
+    == ["1 earlier, then low Ruby low Gold low Ruby low Gold high Ruby low Azure"]
+  tab.double_click("Retrace my steps")
+  expect tab.texts(css("#ahead")) == ["Ahead low Azure high Ruby low Gold +4"]
+  settle(tab)
+  expect here(tab) == "Home" and tally(tab) == "7 of 16 gardens, 14 crossings"
+}
+
+test "retracing from midair leads home" {
+  tab = arrive()
+  click_at(tab, -0.075, -0.3)
+  settle(tab)
+  expect here(tab) == "Blossom"
+  tab.click("Retrace my steps")
+  settle(tab)
+  expect here(tab) == "Home" and tally(tab) == "2 of 16 gardens, 2 crossings"
+}
+
+test "a double click asks for one crossing, and Stop calls it off" {
+  tab = arrive()
+  tab.double_click("Go through low Gold")
+  expect tab.texts(css("#ahead")) == ["Ahead low Gold"]
+  wait(1s)
+  tab.click("Stop")
+  wait(6s)
+  expect tally(tab) == "1 of 16 gardens, 0 crossings"
+}
+
+test "when two tabs set off at once, the first to cross stops the other" {
+  (slow, quick) = (arrive(), arrive())
+  quick.click("Go through low Gold")
+  wait(1s)
+  slow.click("Go through high Ruby")
+  wait(6s)
+  expect here(slow) == "Overgrown" and here(quick) == "Overgrown"
+  expect tally(slow) == "2 of 16 gardens, 1 crossing"
+}
