@@ -1,4 +1,5 @@
 import widgets/toasts
+import widgets/tooltips
 import ./journey
 import ./keys
 import ./names { motto_of, name_of }
@@ -24,5 +25,6 @@ view Page() {
     </main>
     <Sidebar/>
     <toasts.ToastList/>
+    <tooltips.Tooltips/>
   </div>
 }

@@ -1,4 +1,5 @@
 // The keys that are being held down. They go by position, so WASD works on any keyboard layout.
+import browser
 
 pub type Move = forward | backward | left | right | turn_left | turn_right | look_up | look_down
 
@@ -22,10 +23,15 @@ pub fn press(event: KeyEvent) {
   if event.ctrl or event.meta or event.alt {
     // A Mac doesn't report a key that's let go while Command is down.
     release_all()
-  } else if move_of(event.code) is not none {
+  } else if move_of(event.code) is not none and not is_taken(event) {
     event.prevent_default()
     @held.add(event.code)
   }
+}
+
+// The notebook's tabs use the arrow keys too.
+fn is_taken(event: KeyEvent) -> Bool {
+  browser.event_of(event.handle)?.default_prevented else false
 }
 
 pub fn release(event: KeyEvent) { @held.swap_remove(event.code) }

@@ -4,7 +4,6 @@ import ./names { name_of }
 import ./postcard { Postcard }
 import ./chips { Chips }
 import ./rules/notebook { Entry, world_count }
-import ./rules/worlds { World }
 import ./wanderer
 
 pub view Routes() {
@@ -33,13 +32,9 @@ view EntryRow(entry: Entry) {
       class="small"
       aria-label="Go to {name_of(entry.world)}"
       disabled={@is_here}
-      on.click={go_to(entry.world)}
+      on.click={wanderer.go_to(entry.world)}
     >
       if @is_here { "Here" } else { "Go" }
     </button>
   </li>
-}
-
-fn go_to(world: World) {
-  if journey.book.way_to(world) is some(way) { wanderer.follow(way) }
 }

@@ -7,6 +7,15 @@ aside {
   background: var(--paper);
 }
 
+aside > :global(*) {
+  flex: none;
+}
+
+aside :global([role=tabpanel]) {
+  margin: 0;
+  padding: 0;
+}
+
 h1 {
   font-size: 1.4rem;
 }
@@ -31,6 +40,12 @@ header p {
   display: grid;
   grid-template-columns: repeat(3, 1fr);
   gap: 0.35rem;
+}
+
+.openings p {
+  grid-column: 1 / -1;
+  margin: 0;
+  color: var(--faded-ink);
 }
 
 .openings button {

@@ -1,11 +1,20 @@
 // The notebook, beside or below the picture.
+import widgets/tabs
+import ./atlas { Atlas }
 import ./journey
 import ./routes { Routes }
 import ./rules/notebook { world_count }
 import ./rules/worlds { Hoop, high, low }
 import ./wanderer
 
+table Section | title: Str {
+  routes      | "Routes"
+  map         | "Map"
+}
+
 pub view Sidebar() {
+  var section = Section.routes
+
   <aside aria-label="Notebook">
     <header>
       <h1>"Three Rings, Many Gardens"</h1>
@@ -15,7 +24,21 @@ pub view Sidebar() {
     </header>
     <Tally/>
     <Openings/>
-    <Routes/>
+    <tabs.Tabs
+      id="notebook"
+      aria-label="Notebook pages"
+      items={Section.all}
+      selected={@section}
+      on.select={@section = value}
+    >
+      view label(tab) { {tab.title} }
+    </tabs.Tabs>
+    <tabs.Panel id="notebook">
+      match @section {
+        :routes => <Routes/>
+        :map => <Atlas/>
+      }
+    </tabs.Panel>
   </aside>
 }
 
@@ -31,7 +54,8 @@ view Tally() {
 
 // A double click counts as one, since crossing twice would only lead straight back.
 view Openings() {
-  <div class="openings" role="group" aria-label="Go through one opening">
+  <div class="openings">
+    <p>"Each hoop has two openings. Go through one:"</p>
     for i, opening in Hoop.all.map(high) + Hoop.all.map(low) key i {
       <button
         class="crossing hoop-{opening.hoop.name} half-{opening.half.name}"

@@ -7,7 +7,7 @@ import ./rules/hoops
 import ./rules/pilot
 import ./rules/space { Vec }
 import ./rules/walking
-import ./rules/worlds { Opening }
+import ./rules/worlds { Opening, World }
 
 const meters_per_second = 7.0
 const radians_per_second = 1.6
@@ -71,6 +71,10 @@ fn path_toward(from: Pose, direction: Vec) -> List<Pose>? {
 pub fn follow(way: [Opening]) {
   stop()
   @ahead = way
+}
+
+pub fn go_to(world: World) {
+  if journey.book.way_to(world) is some(way) { follow(way) }
 }
 
 pub fn then_cross(opening: Opening) { @ahead.push(opening) }

@@ -1,0 +1,30 @@
+import test_tabs { css, role, wait }
+import ./visitor { arrive_in_a_hurry, cross, here, hold, point, settle }
+
+with test_tabs
+
+test "the map joins the worlds by the passages that were walked, once each" {
+  tab = arrive_in_a_hurry()
+  cross(tab, ["low Azure", "high Gold", "high Gold"])
+  tab.click("Map")
+  expect tab.count(css(".atlas path")) == 2 and tab.count(css(".atlas button")) == 3
+  expect tab.name_of(css(".atlas .hoop-gold.high")) == "The Flood to Toadstools, by high Gold"
+  expect tab.name_of(css("[aria-current=location]")) == "Go to The Flood"
+
+  line = tab.bounding_box(css(".atlas .hoop-gold.high"))
+  for name in ["The Flood", "Toadstools"] { expect line.overlaps(tab.bounding_box("Go to {name}")) }
+  expect not line.overlaps(tab.bounding_box("Go to Home"))
+
+  tab.click("Go to Toadstools")
+  settle(tab)
+  expect here(tab) == "Toadstools"
+}
+
+test "an arrow key that turns the notebook's page doesn't turn the wanderer" {
+  tab = arrive_in_a_hurry()
+  tab.click("Routes")
+  hold(tab, "right", 1s)
+  expect tab.is_visible(css(".atlas"))
+  point(tab, 0.0, 0.0)
+  expect tab.texts(css(".sight strong")) == ["The Moon"]
+}
