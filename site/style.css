@@ -19,6 +19,20 @@ h1, h2, h3 {
   font-family: var(--font-heading);
 }
 
+dialog {
+  background: var(--paper);
+}
+
+button.small {
+  border: 1px solid #c9ba95;
+  color: var(--ink);
+  background: #fffdf6;
+}
+
+button.small:hover:enabled {
+  background: #f0e6cb;
+}
+
 /* A slip of paper that lies over the picture. */
 .slip {
   padding: 0.6rem 0.9rem;

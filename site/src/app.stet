@@ -1,5 +1,7 @@
+import widgets/dialog
 import widgets/toasts
 import widgets/tooltips
+import ./ending { Ending }
 import ./journey
 import ./keys
 import ./names { motto_of, name_of }
@@ -24,6 +26,13 @@ view Page() {
       <Trail/>
     </main>
     <Sidebar/>
+    if journey.is_celebrating
+        and journey.here == :home
+        and wanderer.is_at_rest
+        and journey.book.finished_in is some(count) {
+      <Ending crossing_count={count}/>
+    }
+    <dialog.ConfirmDialog/>
     <toasts.ToastList/>
     <tooltips.Tooltips/>
   </div>

@@ -35,6 +35,6 @@ pub table motto_of(world: World) -> Str {
   :crystal    => "Everything grows here, but very slowly."
   :reef       => "You find that you needn't hold your breath."
   :embers     => "Do keep off the paths."
-  :moon       => "A quiet plot, and very little watering."
+  :moon       => "A quiet plot, with a view of the old place."
   :clouds     => "It holds your weight if you don't think about it."
 }

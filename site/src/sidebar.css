@@ -56,3 +56,14 @@ header p {
 .openings button:hover {
   filter: brightness(0.92);
 }
+
+.advice, #hint {
+  display: flex;
+  align-items: center;
+  justify-content: space-between;
+  gap: 0.5rem;
+}
+
+footer {
+  margin-top: auto;
+}

@@ -1,6 +1,9 @@
 // The notebook, beside or below the picture.
 import widgets/tabs
 import ./atlas { Atlas }
+import ./chips { Chips }
+import ./ending
+import ./guide { Guide }
 import ./journey
 import ./routes { Routes }
 import ./rules/notebook { world_count }
@@ -10,6 +13,7 @@ import ./wanderer
 table Section | title: Str {
   routes      | "Routes"
   map         | "Map"
+  guide       | "Guide"
 }
 
 pub view Sidebar() {
@@ -23,6 +27,7 @@ pub view Sidebar() {
       </p>
     </header>
     <Tally/>
+    <Advice/>
     <Openings/>
     <tabs.Tabs
       id="notebook"
@@ -37,8 +42,12 @@ pub view Sidebar() {
       match @section {
         :routes => <Routes/>
         :map => <Atlas/>
+        :guide => <Guide/>
       }
     </tabs.Panel>
+    if journey.book.crossing_count > 0 {
+      <footer><button class="small" on.click={ending.start_again()}>"Start again"</button></footer>
+    }
   </aside>
 }
 
@@ -49,6 +58,21 @@ view Tally() {
     <strong>"{@found} of {world_count} gardens"</strong>
     <span>{journey.book.crossing_count.with_noun("crossing", "crossings")}</span>
     <progress aria-label="Gardens visited" value={@found} max={world_count}></progress>
+  </div>
+}
+
+view Advice() {
+  var wants_hints = false
+
+  <div class="advice" role="status">
+    if journey.book.hint() is some(way) {
+      <label><input type="checkbox" role="switch" checked={edit @wants_hints}/>"Hints"</label>
+      if @wants_hints { <span id="hint">"Try " <Chips openings={way}/></span> }
+    } else if journey.book.finished_in is some(count) {
+      "You made the whole round in {count} crossings."
+    } else {
+      "That's every garden. Now find your way home."
+    }
   </div>
 }
 

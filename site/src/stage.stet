@@ -84,8 +84,11 @@ fn move_pointer(event: PointerEvent) {
 fn click(event: PointerEvent) {
   // The second half of a double click would undo whatever the first had begun, even on a button
   // that has since moved away.
-  if not @was_tap or event.click_count > 1 { return }
-  if not wanderer.go_toward(@lens.ray(event.x, event.y)) {
+  if @was_tap and event.click_count < 2 { travel((event.x, event.y)) }
+}
+
+fn travel(pixel: (F64, F64)) {
+  if not wanderer.go_toward(@lens.ray(pixel.0, pixel.1)) {
     toasts.show("There's no way there. Choose a view inside a hoop, or some open ground.")
   }
 }
@@ -99,8 +102,9 @@ pub view Stage() {
   <canvas
     id="garden"
     class.inviting={not @in_sight.is_empty()}
-    role="img"
-    aria-label="Three linked hoops, seen from {name_of(journey.here)}"
+    role="button"
+    tabindex="0"
+    aria-label="Three linked hoops, seen from {name_of(journey.here)}. Enter goes into the view ahead."
     on.mount={await animate(element)}
     on.pointerdown={@pointers.press(event)}
     on.pointermove={move_pointer(event)}
@@ -108,6 +112,7 @@ pub view Stage() {
     on.click={click(event)}
     on.pointerleave={@aim = :nowhere}
     on.pointercancel={@pointers.cancel(event)}
+    on.keydown.enter={travel(@aimed_at else (@lens.width / 2.0, @lens.horizon))}
     on.wheel={turn_wheel(event)}
   ></canvas>
   if @aimed_at is some((x, y)) and not @in_sight.is_empty() and not wanderer.is_gliding {

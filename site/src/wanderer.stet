@@ -19,6 +19,7 @@ var glide: Flight? = none
 pub var ahead: List<Opening> = []
 
 pub live is_gliding = @glide is not none
+pub live is_at_rest = not @is_gliding and @ahead.is_empty()
 
 pub fn advance(seconds: F64, pace: Pace) {
   if edit @glide is some(glide) {
@@ -83,4 +84,10 @@ pub fn then_cross(opening: Opening) { @ahead.push(opening) }
 pub fn stop() {
   @ahead = []
   if @is_gliding and pilot.land(@pose) is some(path) { @glide = Flight(path) }
+}
+
+pub fn return_to_start() {
+  @pose = walking.start
+  @glide = none
+  @ahead = []
 }

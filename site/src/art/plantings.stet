@@ -114,7 +114,7 @@ table tuft(world: World) -> Species {
 
 table cloud(world: World) -> Species {
   :reef                      => Species(fliers.whale, inks.vapor(world))
-  :moon                      => Species(fliers.planet, inks.foliage(world), blooms: [0x4f9be8, 0xe0a468, 0xd9675a])
+  :moon                      => Species(fliers.planet, inks.foliage(world), size: 0.45, blooms: [0x4f9be8, 0xe0a468, 0xd9675a])
   :flood or :embers or :snow => Species(fliers.cloud, inks.vapor(world), size: 1.7)
   _                          => Species(fliers.cloud, inks.vapor(world))
 }

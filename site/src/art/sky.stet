@@ -10,6 +10,7 @@ import ./color { Color, css, mix }
 import ./palettes { Palette, palette_of }
 
 const sun_direction = Vec.polar(0.55, 1.0, 0.5)
+const earth_direction = Vec.polar(1.02, 1.0, 0.24)
 const stars = scatter_stars()
 
 // Every world has the same three ranges of hills, though they wear down differently.
@@ -18,7 +19,7 @@ const ridge_points = 240
 
 fn scatter_stars() -> List<Vec> {
   var rng = random.new(3)
-  List.filled_by(1100, _ => Vec.polar(rng.float() * tau, 1.0, (rng.float() * 1.1).tan()))
+  List.filled_by(3200, _ => Vec.polar(rng.float() * tau, 1.0, (rng.float() * 1.1).tan()))
 }
 
 fn ridge(number: Int) -> List<Vec> {
@@ -51,6 +52,7 @@ pub fn paint(pen: CanvasRenderingContext2D, camera: Camera, pane: Pane) {
   paint_air(pen, camera, palette)
   if pane.world is :lanterns | :toadstools | :moon | :crystal { paint_stars(pen, camera, pane) }
   if sun_color(pane.world) is some(color) { paint_sun(pen, camera, color) }
+  if pane.world == :moon { paint_earth(pen, camera) }
   for number, points in ridges {
     pen.fill_style = css(mix(palette.hills, palette.horizon, 0.56 - 0.2 * F64(number)))
     paint_ridge(pen, camera, points, relief(pane.world))
@@ -75,7 +77,7 @@ fn paint_stars(pen: CanvasRenderingContext2D, camera: Camera, pane: Pane) {
   pen.fill_style = "#ffffffd0"
   for i, star in stars {
     spot = spot_toward(camera, star) else continue
-    size = camera.focal_length * if i % 7 == 0 { 0.003 } else { 0.0015 }
+    size = camera.focal_length * if i % 7 == 0 { 0.0032 } else { 0.0018 }
     if pane.bounds.is_near(spot.x, spot.y, size) { pen.fill_rect(spot.x, spot.y, size, size) }
   }
 }
@@ -90,6 +92,28 @@ fn paint_sun(pen: CanvasRenderingContext2D, camera: Camera, color: Color) {
 
   pen.fill_style = glow
   pen.fill_rect(spot.x - reach, spot.y - reach, 2.0 * reach, 2.0 * reach)
+}
+
+// The air, the sea, the land, the clouds and the night side, on a disc whose radius is 50.
+const earth = [
+  ("#5aa9ff30", "M-56 0a56 56 0 0 0 112 0a56 56 0 0 0 -112 0"),
+  ("#3d86dc", "M-50 0a50 50 0 0 0 100 0a50 50 0 0 0 -100 0"),
+  ("#6fb565", "M-36 -28q20 -16 32 -6q2 12 -12 18q-4 10 8 14q16 6 2 24l-10 18q-8 -16 -8 -38Z"),
+  ("#6fb565", "M16 -34q18 0 26 20q6 22 -10 38q-8 -8 -6 -22q-16 -4 -10 -18q6 -6 0 -18"),
+  ("#ffffffc0", "M-44 6q16 -10 34 -6q-16 8 -34 6M-6 -22q18 -10 38 0q-20 5 -38 0"),
+  ("#060a2490", "M22 -45A50 50 0 0 1 -14 48Q40 22 22 -45"),
+]
+
+fn paint_earth(pen: CanvasRenderingContext2D, camera: Camera) {
+  spot = spot_toward(camera, earth_direction) else return
+  unit = camera.focal_length / 800.0
+  pen.set_transform(unit, 0, 0, unit, spot.x, spot.y)
+  for (style, outline) in earth {
+    pen.fill_style = style
+    pen.fill(Path2D(outline))
+  }
+
+  pen.reset_transform()
 }
 
 fn paint_ridge(pen: CanvasRenderingContext2D, camera: Camera, points: [Vec], height: F64) {

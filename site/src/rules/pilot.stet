@@ -36,7 +36,7 @@ pub fn along_sight(from: Pose, direction: Vec) -> List<Pose>? {
   for clearance in [elbow_room, 0.0] {
     for overshoot in [4.0, 1.5, 0.4, 8.0, 0.02] {
       exit = from.eye.plus(aim.times(distance + overshoot))
-      line = straight(from, Pose { eye: exit, heading: aim.bearing(), tilt: aim.z.clamp(0.0, 0.5) })
+      line = straight(from, Pose { eye: exit, heading: aim.bearing(), tilt: tilt_at(exit) })
       if exit.z < 0.2 or crossings_along(line) != seen { continue }
       if landing(last_of(line), aim.times(overshoot), clearance) is some(rest) {
         return line + rest
@@ -155,6 +155,9 @@ fn room_between(from: Vec, to: Vec) -> F64 {
 fn facing_hoops(eye: Vec) -> Pose {
   Pose { eye, heading: eye.bearing() + pi, tilt: viewing_tilt }
 }
+
+// The higher the eye, the more it looks down, so the garden stays in view.
+fn tilt_at(eye: Vec) -> F64 { viewing_tilt - (eye.z - eye_height) / garden_radius }
 
 fn last_of(path: [Pose]) -> Pose { path[path.size - 1] }
 

@@ -1,0 +1,29 @@
+.ending {
+  width: min(36rem, 94vw);
+}
+
+h2 {
+  font-size: 1.8rem;
+}
+
+ol {
+  display: grid;
+  grid-template-columns: repeat(4, 1fr);
+  gap: 0.5rem;
+  margin: 1rem 0;
+  padding: 0;
+  list-style: none;
+}
+
+li {
+  margin: 0;
+  font: italic 0.85rem/1.6 var(--font-heading);
+  text-align: center;
+}
+
+footer {
+  display: flex;
+  flex-wrap: wrap;
+  justify-content: end;
+  gap: 0.5rem;
+}
