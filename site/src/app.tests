@@ -1,5 +1,5 @@
-import test_tabs { TestColor, wait }
-import ./visitor { arrive, garden, here, hold, pixel }
+import test_tabs { TestColor, css, wait }
+import ./visitor { arrive, arrive_in_a_hurry, cross, garden, here, hold, pixel }
 
 with test_tabs
 
@@ -25,4 +25,13 @@ test "the wheel walks too, and a reload stays in the same world" {
   tab.reload()
   wait(500ms)
   expect reached != "Home" and here(tab) == reached
+}
+
+test "on a phone, a long trail stays on the screen and below the hoops" {
+  tab = arrive_in_a_hurry()
+  tab.resize(390, 800)
+  cross(tab, ["low Gold", "low Ruby", "low Gold", "low Ruby", "low Gold", "high Azure"])
+  slip = tab.bounding_box(css(".trail"))
+  expect slip.x >= 0.0 and slip.x + slip.width <= 390.0 and slip.height < 60.0
+  expect not tab.overflows_horizontally(css("html, aside, .trail"))
 }

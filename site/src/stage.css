@@ -31,6 +31,15 @@ canvas.inviting {
   border-top-color: var(--paper);
 }
 
+.sight.below {
+  translate: -50% 28px;
+}
+
+.sight.below::after {
+  inset: auto auto 100%;
+  rotate: 180deg;
+}
+
 .sight p {
   margin: 0;
 }

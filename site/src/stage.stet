@@ -123,7 +123,7 @@ pub view Stage() {
 view SightLabel(x: F64, y: F64) {
   live world = journey.here.follow(@in_sight)
 
-  <div class="sight slip" style.left="{x}px" style.top="{y}px">
+  <div class="sight slip" class.below={y < 90.0} style.left="{x}px" style.top="{y}px">
     <p>
       <strong>{name_of(@world)}</strong>
       if not journey.book.has_visited(@world) { <em>" not yet visited"</em> }

@@ -27,3 +27,32 @@ p {
   margin: 0;
   text-align: center;
 }
+
+/* On a small screen the slip keeps to one line of chips, so that it doesn't cover the hoops. */
+@media (max-width: 820px), (max-height: 520px) {
+  .trail {
+    bottom: 0.5rem;
+    flex-wrap: nowrap;
+    gap: 0.5rem;
+    max-width: calc(100% - 1.2rem);
+    padding: 0.35rem 0.6rem;
+  }
+
+  .trail:has(#ahead) #behind {
+    display: none;
+  }
+
+  #behind, #ahead {
+    min-width: 0;
+  }
+
+  .trail :global(.route) {
+    flex-wrap: nowrap;
+    overflow-x: auto;
+    scrollbar-width: none;
+  }
+
+  button {
+    flex: none;
+  }
+}

@@ -77,7 +77,9 @@ fn Cutout.print(self, scale: F64) -> HTMLCanvasElement? {
   sheet = document.create_element("canvas")
   sheet.width = (width * scale).ceil()
   sheet.height = (height * scale).ceil()
-  pen = try sheet.get_context("2d")
+
+  // This keeps the print in ordinary memory, where it survives the GPU being reset.
+  pen = try sheet.get_context("2d", will_read_frequently: true)
   pen.scale(F64(sheet.width) / width, F64(sheet.height) / height)
   pen.translate(@extent.side, -@extent.bottom)
   @fill(pen, scale)
