@@ -1,7 +1,7 @@
 // Paints the hoops themselves, which are the same in every world.
 import browser
 import math { pi }
-import ../rules/camera { Camera, Spot, near_depth }
+import ../rules/camera { Camera, Spot }
 import ../rules/hoops { rim_radius }
 import ../rules/space { Vec }
 import ../rules/worlds { Hoop }
@@ -38,8 +38,7 @@ pub fn paint(pen: CanvasRenderingContext2D, camera: Camera) {
 }
 
 fn paint_link(pen: CanvasRenderingContext2D, camera: Camera, link: Link) {
-  if min(camera.depth(link.from), camera.depth(link.to)) < near_depth { return }
-  (from, to) = (camera.project(link.from), camera.project(link.to))
+  [from, to, ..] = camera.project_polygon([link.from, link.to]) else { return }
   across = (to.y - from.y).atan2(to.x - from.x) + pi / 2.0
   pen.fill_style = shine(pen, link, from, to, across)
 

@@ -28,7 +28,7 @@ pub data Camera {
 pub data Spot { x: F64, y: F64, scale: F64 }
 
 // Nothing nearer than this is drawn.
-pub const near_depth = 0.05
+const near_depth = 0.05
 
 pub fn Camera.new(pose: Pose, width: F64, height: F64) -> Camera {
   forward = Vec.polar(pose.heading, 1.0, 0.0)
