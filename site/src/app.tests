@@ -35,3 +35,16 @@ test "on a phone, a long trail stays on the screen and below the hoops" {
   expect slip.x >= 0.0 and slip.x + slip.width <= 390.0 and slip.height < 60.0
   expect not tab.overflows_horizontally(css("html, aside, .trail"))
 }
+
+test "a saved notebook that can't be read gives a fresh one" {
+  tab = arrive_in_a_hurry()
+  tab.store(:local, "notebook", "[oops")
+  tab.reload()
+  cross(tab, ["low Ruby"])
+  expect here(tab) == "Snowfall"
+}
+
+test "random use never breaks the page" {
+  set_time_limit(180s)
+  arrive_in_a_hurry().run_random_steps(40)
+}

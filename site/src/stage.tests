@@ -1,9 +1,10 @@
-import test_tabs { css, wait }
-import ./visitor { arrive, click_at, garden, here, hold, pixel, point }
+import test_tabs { BrowserTab, TestColor, css, wait }
+import ./visitor { arrive, arrive_in_a_hurry, click_at, garden, here, hold, pixel, point, settle }
 
 with test_tabs
 
 test "clicking a view leads to the world that its label names" {
+  set_time_limit(120s)
   (x, y, name, route) = each(
     (-0.275, 0.22, "Snowfall", "low Ruby"),
     (-0.075, -0.3, "Blossom", "high Azure"),
@@ -81,4 +82,67 @@ test "with reduced motion, a glide is a cut" {
   click_at(tab, 0.0, 0.0)
   wait(500ms)
   expect here(tab) == "The Moon"
+}
+
+// Whether the sky beside the hoops has this color at this height, wherever no cloud is in the way.
+fn open_sky_has(tab: BrowserTab, color: TestColor, y: F64) -> Bool {
+  [-0.53, -0.5, -0.47, 0.47, 0.5, 0.53].any(x => {
+    (left, top) = pixel(tab, x, y)
+    sky = tab.color_at(garden(), left, top)
+
+    // Gradients are dithered.
+    (sky.r - color.r).abs() + (sky.g - color.g).abs() + (sky.b - color.b).abs() <= 6
+  })
+}
+
+test "the sky that's painted in an opening is the one overhead after going there" {
+  (x, y) = each((-0.075, -0.39), (0.075, -0.21), (0.2, -0.23), (0.0, -0.12))
+  tab = arrive_in_a_hurry()
+  wait(500ms)
+  (left, top) = pixel(tab, x, y)
+  seen = tab.color_at(garden(), left, top)
+  expect not open_sky_has(tab, seen, y)
+  click_at(tab, x, y)
+  settle(tab)
+  expect open_sky_has(tab, seen, y)
+}
+
+test "Enter goes into the view straight ahead" {
+  tab = arrive_in_a_hurry()
+  tab.press_in(garden(), "enter")
+  settle(tab)
+  expect here(tab) == "Toadstools"
+}
+
+test "clicking the path, or pinching, brings the hoops nearer" {
+  tab = arrive_in_a_hurry()
+  point(tab, 0.45, 0.1)
+  expect not tab.is_visible(css(".sight"))
+
+  // Either way is a walk of about six or seven meters.
+  if each(true, false) {
+    click_at(tab, 0.0, 0.49)
+  } else {
+    tab.finger_down(garden(), 150.0, 200.0, finger: 1)
+    tab.finger_down(garden(), 250.0, 200.0, finger: 2)
+    tab.finger_move(garden(), 300.0, 200.0, finger: 2)
+    for finger in [1, 2] { tab.finger_up(finger: finger) }
+  }
+
+  wait(1s)
+  point(tab, 0.45, 0.11)
+  expect here(tab) == "Home" and tab.texts(css(".sight strong")) == ["Overgrown"]
+}
+
+test "each key moves the view the way that the guide says" {
+  set_time_limit(120s)
+  (key, time, y, name) = each(
+    ("a", 750ms, 0.2, "Snowfall"),
+    ("d", 750ms, 0.2, "Overgrown"),
+    ("r", 500ms, 0.05, "Blossom"),
+  )
+  tab = arrive_in_a_hurry()
+  hold(tab, key, time)
+  point(tab, 0.0, y)
+  expect tab.texts(css(".sight strong")) == [name]
 }

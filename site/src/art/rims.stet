@@ -38,7 +38,7 @@ pub fn paint(pen: CanvasRenderingContext2D, camera: Camera) {
 }
 
 fn paint_link(pen: CanvasRenderingContext2D, camera: Camera, link: Link) {
-  [from, to, ..] = camera.project_polygon([link.from, link.to]) else { return }
+  [from, to, ..] = camera.project_polygon([link.from, link.to]) else return
   across = (to.y - from.y).atan2(to.x - from.x) + pi / 2.0
   pen.fill_style = shine(pen, link, from, to, across)
 

@@ -12,6 +12,20 @@ pub proof fn an_overlap_shows_somewhere_else_again(world: World, near: Opening, 
   claim every single: Opening { world.through(near).through(far) != world.through(single) }
 }
 
+pub proof fn three_hoops_show_somewhere_else_again(
+  world: World,
+  a: Opening,
+  b: Opening,
+  c: Opening,
+) {
+  require a.hoop != b.hoop and b.hoop != c.hoop and a.hoop != c.hoop
+
+  spec seen = world.through(a).through(b).through(c)
+  claim every near: Opening {
+    seen != world.through(near) and every far: Opening { seen != world.through(near).through(far) }
+  }
+}
+
 pub proof fn order_matters(world: World, one: Opening, other: Opening) {
   require one.hoop != other.hoop
   claim world.through(one).through(other) != world.through(other).through(one)

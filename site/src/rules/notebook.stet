@@ -56,6 +56,7 @@ pub fn Notebook.cross(edit self, opening: Opening) {
     @has_visited(world) == (world == @here() or old @has_visited(world))
   }
 
+  claim @crossing_count == old @crossing_count + 1
   claim if old @finished_in is none {
     (@finished_in is not none) == (@here() == :home and @is_full())
   } else {
