@@ -121,11 +121,7 @@ pub fn Notebook.way_to(self, goal: World) -> List<Opening>? {
   back = try @route_to(@here())
   out = try @route_to(goal)
   var fork = 0
-  while fork < back.size and fork < out.size and back[fork] == out[fork] {
-    invariant fork <= back.size and fork <= out.size and back[..fork] == out[..fork]
-
-    fork += 1
-  }
+  while fork < back.size and fork < out.size and back[fork] == out[fork] { fork += 1 }
 
   proof laws.routes_join(:home, back[..fork], back[fork..])
   proof laws.routes_join(:home, out[..fork], out[fork..])
