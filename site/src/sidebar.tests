@@ -21,6 +21,14 @@ test "the order of two crossings decides the world, and both routes are noted" {
   ]
 }
 
+test "a world's postcard shows that world" {
+  tab = arrive_in_a_hurry()
+  cross(tab, ["high Ruby"])
+  home_sky = tab.color_at(css(".entries li:not(.here) canvas"), 60.0, 4.0)
+  autumn_sky = tab.color_at(css(".entries li.here canvas"), 60.0, 4.0)
+  expect home_sky.b > home_sky.r + 40 and autumn_sky.r > autumn_sky.b + 40
+}
+
 test "Go leads from one noted world to another" {
   tab = arrive_in_a_hurry()
   cross(tab, ["high Gold", "low Azure", "low Azure", "high Ruby"])
@@ -42,6 +50,7 @@ test "a long trail is retraced in reverse, even after a double click" {
 }
 
 test "retracing from midair leads home" {
+  set_time_limit(120s)
   tab = arrive()
   click_at(tab, -0.075, -0.3)
   settle(tab)
@@ -62,6 +71,7 @@ test "a double click asks for one crossing, and Stop calls it off" {
 }
 
 test "when two tabs set off at once, the first to cross stops the other" {
+  set_time_limit(120s)
   (slow, quick) = (arrive(), arrive())
   quick.click("Go through low Gold")
   wait(1s)

@@ -19,6 +19,13 @@ test "clicking a view leads to the world that its label names" {
   expect here(tab) == name
 }
 
+test "looking back from another world, the label names home and the reversed route" {
+  tab = arrive_in_a_hurry()
+  click_at(tab, 0.0, 0.0)
+  settle(tab)
+  expect tab.texts(css(".sight")) == ["Home high Gold high Ruby high Azure"]
+}
+
 test "while walking, the label says what's straight ahead" {
   tab = arrive()
   hold(tab, "w", 500ms)
@@ -136,13 +143,15 @@ test "clicking the path, or pinching, brings the hoops nearer" {
 
 test "each key moves the view the way that the guide says" {
   set_time_limit(120s)
-  (key, time, y, name) = each(
-    ("a", 750ms, 0.2, "Snowfall"),
-    ("d", 750ms, 0.2, "Overgrown"),
-    ("r", 500ms, 0.05, "Blossom"),
+  (key, time, x, y, name) = each(
+    ("a", 750ms, 0.0, 0.2, "Snowfall"),
+    ("d", 750ms, 0.0, 0.2, "Overgrown"),
+    ("q", 250ms, 0.125, 0.21, "Snowfall"),
+    ("e", 250ms, -0.1, 0.15, "Overgrown"),
+    ("r", 500ms, 0.0, 0.05, "Blossom"),
   )
   tab = arrive_in_a_hurry()
   hold(tab, key, time)
-  point(tab, 0.0, y)
+  point(tab, x, y)
   expect tab.texts(css(".sight strong")) == [name]
 }
