@@ -41,9 +41,11 @@ button.small:hover:enabled {
   box-shadow: 0 2px 12px rgb(0 0 0 / 0.22);
 }
 
-.hoop-gold { --hoop: #9c6a00 }
-.hoop-ruby { --hoop: #c92746 }
-.hoop-azure { --hoop: #2168d0 }
+.hoop-gold { --hoop: #9c6a00; --initial: "G" }
+.hoop-ruby { --hoop: #c92746; --initial: "R" }
+.hoop-azure { --hoop: #2168d0; --initial: "A" }
+.half-low { --arrow: "↓" }
+.half-high { --arrow: "↑" }
 
 .toasts { --toasts-inset: auto auto 5rem 1rem }
 

@@ -28,7 +28,7 @@ p {
   text-align: center;
 }
 
-/* On a small screen the slip keeps to one line of chips, so that it doesn't cover the hoops. */
+/* On a small screen each chip shrinks to an arrow and a letter, so the slip doesn't cover the hoops. */
 @media (max-width: 820px), (max-height: 520px) {
   .trail {
     bottom: 0.5rem;
@@ -46,10 +46,14 @@ p {
     min-width: 0;
   }
 
-  .trail :global(.route) {
-    flex-wrap: nowrap;
-    overflow-x: auto;
-    scrollbar-width: none;
+  .trail :global(.crossing) {
+    padding: 0 0.25rem;
+    font-size: 0;
+  }
+
+  .trail :global(.crossing::before) {
+    content: var(--arrow) var(--initial);
+    font-size: 0.72rem;
   }
 
   button {
