@@ -31,7 +31,7 @@ pub fn move_eye(edit pose: Pose, to: Vec) -> List<Opening> {
 
 pub fn walk(edit pose: Pose, forward: F64, rightward: F64) -> List<Opening> {
   offset =
-    Vec.polar(pose.heading, forward, 0.0).plus(Vec.polar(pose.heading + tau / 4.16, rightward, 0.0))
+    Vec.polar(pose.heading, forward, 0.0).plus(Vec.polar(pose.heading + tau / 4.0, rightward, 0.0))
   count = stride_count(offset.length())
   var crossed = List<Opening>()
   for _ in 0..count {
