@@ -35,7 +35,7 @@ The hoops are three ellipses in planes at right angles. The worlds are the sixte
 
 - An opening leads to the same world from either side.
 - The high openings can't be reached on foot, so a click carries you along the line of sight through the air. A line that grazes a rim is nudged to one through the same openings. Every world can also be reached on foot.
-- A rim stops a walker, since sliding round it would change their line. Plants stop nobody.
+- A walker is stopped just when their eye would go into a rim as it's drawn, which is a tube 48 cm thick. They halt within 5 cm of it, since sliding round it would change their line. A line that clears every rim is never stopped, and one that goes more than 2 mm into a rim always is. Plants stop nobody, and the garden's edge, 30 m out, turns a walker aside.
 - A world counts as visited even if you only pass through it between two openings. Every crossing counts toward the score, including those of Go and Retrace.
 - Stepping straight back rubs out the trail's last crossing, and coming home clears it.
 - The notebook and the world that you're in are saved in the browser, and shared by its tabs. A reload puts you back on the path in that world.

@@ -1,7 +1,7 @@
 // Getting about on foot. Each way of moving returns the openings that it crossed, in order.
 import math { tau }
 import ./camera { Pose }
-import ./hoops
+import ./hoops { rim_radius }
 import ./space { Vec, turn_between }
 import ./worlds { Opening }
 
@@ -12,11 +12,8 @@ pub const garden_radius = 30.0
 pub const viewing_radius = 22.0
 pub const viewing_tilt = 0.21
 
-// The nearest that a walker's eye comes to the middle of a rim.
-const rim_clearance = 0.36
-
-// A move is taken in strides this short, so that none can jump over a rim.
-const longest_stride = 0.2
+// A move is taken in strides this short, so that none can skim more than 2 mm into a rim.
+const longest_stride = 0.05
 
 pub const start = Pose {
   eye: Vec.polar(4.16, viewing_radius, eye_height),
@@ -63,11 +60,13 @@ pub fn look(edit pose: Pose, rightward: F64, upward: F64) {
 
 fn stride_count(distance: F64) -> Int { (distance / longest_stride).ceil().to_int_clamped(0) }
 
-// A rim stops the walker. Sliding round it would take them off the line of sight that they set out
-// along, and perhaps into a world that they hadn't seen.
+// A rim stops the walker just where it's drawn, so every view that shows can be walked into.
+// Sliding round it would take them off the line of sight that they set out along, and perhaps into
+// a world that they hadn't seen.
 fn stride(edit pose: Pose, wish: Vec) -> List<Opening> {
   is_outside = wish.radius() > garden_radius
   goal = if is_outside { Vec.polar(wish.bearing(), garden_radius, wish.z) } else { wish }
-  if hoops.room_at(goal) < min(rim_clearance, hoops.room_at(pose.eye)) { return [] }
+  room = hoops.room_at(goal)
+  if room < rim_radius and room < hoops.room_at(pose.eye) { return [] }
   move_eye(edit pose, goal)
 }
