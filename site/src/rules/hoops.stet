@@ -4,6 +4,7 @@
 // Three circles can't be Borromean rings, but three ellipses can, in planes at right angles. The
 // trio is tipped so that each hoop touches the ground.
 import math { tau }
+import ./planes { Pass, Sides }
 import ./space { Vec }
 import ./worlds { Hoop, Opening }
 
@@ -47,13 +48,6 @@ pub fn rim(hoop: Hoop, point_count: Int) -> List<Vec> {
   })
 }
 
-// The hoop whose plane cuts this one's span into its low and high openings.
-table divider(hoop: Hoop) -> Hoop {
-  :gold  => :ruby
-  :ruby  => :azure
-  :azure => :gold
-}
-
 // Where a line meets a hoop's plane, as a share of the line's length.
 data Meeting { hoop: Hoop, share: F64, is_inside_rim: Bool }
 
@@ -71,24 +65,28 @@ fn meeting(hoop: Hoop, from: Vec, to: Vec) -> Meeting? {
 // A point that's exactly in a plane counts as above it, so stopping there crosses it only once.
 fn is_above(point: Local) -> Bool { point.out >= 0.0 }
 
+pub fn sides_of(point: Vec) -> Sides {
+  offset = point.minus(center)
+  Sides {
+    gold: is_above(local(:gold, offset)),
+    ruby: is_above(local(:ruby, offset)),
+    azure: is_above(local(:azure, offset)),
+  }
+}
+
+// The planes that a straight line goes through, in order.
+pub fn passes(from: Vec, to: Vec) -> List<Pass> {
+  claim planes.sides_after(sides_of(from), result) == sides_of(to)
+
+  meetings = Hoop.all.filter_map(hoop => meeting(hoop, from, to)).sorted_by(it => it.share)
+  meetings.map(it => Pass { hoop: it.hoop, is_inside_rim: it.is_inside_rim })
+}
+
 // The openings that a straight line passes through, in order.
 pub fn crossings(from: Vec, to: Vec) -> List<Opening> {
-  meetings = Hoop.all.filter_map(hoop => meeting(hoop, from, to)).sorted_by(it => it.share)
+  claim result == planes.crossed_by(sides_of(from), passes(from, to))
 
-  // The half comes from which planes the line has passed so far, and not from a second measurement.
-  // So the halves agree with the order however it rounds, even where two openings meet.
-  var openings = List<Opening>()
-  for at, met in meetings {
-    if not met.is_inside_rim { continue }
-    began_high = is_above(local(divider(met.hoop), from.minus(center)))
-    has_changed = meetings[..at].any(earlier => earlier.hoop == divider(met.hoop))
-    openings.push(Opening {
-      hoop: met.hoop,
-      half: if began_high != has_changed { :high } else { :low },
-    })
-  }
-
-  openings
+  planes.openings(sides_of(from), passes(from, to))
 }
 
 // The openings that an eye looks through. `direction` is at least a meter long.

@@ -1,5 +1,5 @@
 import random
-import ./places { anywhere }
+import ./places { anywhere, between }
 import ./worlds { World, high, low }
 
 fn round_loop(corners: [Vec]) -> List<Opening> {
@@ -40,6 +40,7 @@ test "a step through a hoop's upper end is high, its lower end is low, and beyon
 test "walking a line backward crosses the same openings in reverse" (seed: u32) {
   var rng = random.new(seed)
   (from, to) = (anywhere(edit rng, 12.0), anywhere(edit rng, 12.0))
+  expect passes(to, from) == passes(from, to).reversed()
   expect crossings(to, from) == crossings(from, to).reversed()
 }
 
@@ -54,6 +55,34 @@ test "small steps along a line of sight cross what was seen" (seed: u32) {
   }
 
   expect walked == sight(eye, direction)
+}
+
+// This is what sightlines.stet takes for granted.
+test "uneven steps along a line find the same passes as one look" (seed: u32) {
+  var rng = random.new(seed)
+  eye = anywhere(edit rng, 20.0)
+  far = eye.plus(anywhere(edit rng, 7.0).minus(eye).unit().times(sight_range))
+  stops = [eye]
+    + List.filled_by(40, _ => rng.float().powi(3)).sorted().map(it => eye.toward(far, it))
+    + [far]
+  expect List.filled_by(41, i => passes(stops[i], stops[i + 1])).flat_map(it => it)
+    == passes(eye, far)
+}
+
+test "a line through the place where two planes meet reaches one world, however it's cut" (
+  seed: u32,
+  cut: Hoop,
+) {
+  var rng = random.new(seed)
+  tie = point_in(cut, 0.0, between(edit rng, -2.0, 2.0))
+  from = anywhere(edit rng, 20.0)
+  to = from.toward(tie, 2.0)
+  inside = passes(from, to).filter(it => it.is_inside_rim).map(it => it.hoop)
+  expect not inside.has(cut) or inside.has(planes.divider(cut))
+  for stop in [tie, from.toward(tie, rng.float())] {
+    stepped = crossings(from, stop) + crossings(stop, to)
+    expect World.home.follow(stepped) == World.home.follow(crossings(from, to))
+  }
 }
 
 test "a loop in midair that goes round no rim ends in its own world" (seed: u32, world: World) {
