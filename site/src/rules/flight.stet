@@ -1,6 +1,6 @@
 // A glide along a planned path, which can leave the ground.
 import ./camera { Pose }
-import ./walking { move_eye }
+import ./hoops
 import ./worlds { Opening }
 
 const meters_per_second = 13.0
@@ -15,49 +15,65 @@ pub type Flight {
   path: List<Pose>,
   // How far along the path each of its poses is.
   distances: List<F64>,
+  // How many of the path's crossings lie beyond each of its poses.
+  counts_beyond: List<Int>,
+  // The path's crossings that haven't been made yet.
+  pub readonly remaining: List<Opening>,
   next: Int = 1,
   seconds: F64 = 0.0,
 }
+  claim @next < @path.size or @remaining.is_empty()
+
+pub fn crossings_along(path: [Pose]) -> List<Opening> {
+  var crossed = List<Opening>()
+  for i in 1..path.size { crossed += hoops.crossings(path[i - 1].eye, path[i].eye) }
+  crossed
+}
 
 pub fn Flight.new(take path: List<Pose>) -> Flight {
-  var distances: List<F64> = [0.0]
+  claim result.remaining == crossings_along(old path)
+
+  remaining = crossings_along(path)
+  var distances: List<F64> = [0.0], counts_beyond: List<Int> = [remaining.size]
   for i in 1..path.size {
-    turn = (path[i].heading - path[i - 1].heading).abs()
-    distances.push(
-      distances[i - 1] + path[i].eye.distance(path[i - 1].eye) + turn * meters_per_radian
-    )
+    (from, to) = (path[i - 1], path[i])
+    turn = (to.heading - from.heading).abs()
+    distances.push(distances[i - 1] + to.eye.distance(from.eye) + turn * meters_per_radian)
+    counts_beyond.push(counts_beyond[i - 1] - hoops.crossings(from.eye, to.eye).size)
   }
 
-  Flight { path, distances }
+  Flight { path, distances, counts_beyond, remaining }
 }
 
 pub fn Flight.has_landed(self) -> Bool { @next >= @path.size }
 
-// Returns the openings that were crossed. A long frame still visits every corner of the path, since
-// cutting one might cross an opening that the path goes round.
+// Returns the openings that were crossed. They're the path's own, handed out as the eye passes
+// them, so neither a long frame nor rounding can change where a glide ends.
 pub fn Flight.advance(edit self, edit pose: Pose, seconds: F64, pace: Pace) -> List<Opening> {
+  claim result + @remaining == old @remaining
+
   @seconds += seconds
+  if pace == :cut and @seconds < 0.4 { return [] }
   length = @distances[@distances.size - 1]
   flown = match pace {
     :smooth => length * ease(@seconds / (0.4 + length / meters_per_second))
-    :cut => if @seconds < 0.4 { 0.0 } else { length }
+    :cut => length
   }
 
-  var crossed = List<Opening>()
-  while not @has_landed() and @distances[@next] <= flown {
-    crossed += take_pose(edit pose, @path[@next])
-    @next += 1
+  while @next < @path.size and @distances[@next] <= flown { @next += 1 }
+  corner = @path[@next - 1]
+  if @next >= @path.size {
+    pose = corner
+    return replace(edit @remaining, [])
   }
 
-  if @has_landed() { return crossed }
   share = (flown - @distances[@next - 1]) / (@distances[@next] - @distances[@next - 1])
-  crossed + take_pose(edit pose, @path[@next - 1].toward(@path[@next], share))
-}
-
-fn take_pose(edit pose: Pose, goal: Pose) -> List<Opening> {
-  pose.heading = goal.heading
-  pose.tilt = goal.tilt
-  move_eye(edit pose, goal.eye)
+  pose = corner.toward(@path[@next], share)
+  beyond = @counts_beyond[@next - 1] - hoops.crossings(corner.eye, pose.eye).size
+  count = max(@remaining.size - max(beyond, 0), 0)
+  crossed = copy @remaining[..count]
+  @remaining.remove_range(0, count)
+  crossed
 }
 
 // Goes from 0 to 1, starting and stopping gently.

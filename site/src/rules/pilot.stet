@@ -2,7 +2,7 @@
 // openings that were asked for.
 import math { pi, tau }
 import ./camera { Pose }
-import ./flight { ease }
+import ./flight { crossings_along, ease }
 import ./hoops
 import ./space { Vec, turn_between }
 import ./walking { eye_height, garden_radius, viewing_radius, viewing_tilt }
@@ -22,14 +22,15 @@ const clearings = [Vec(0.0, 0.0, eye_height), Vec(0.0, 0.0, 17.0)]
 const swings =
   List.filled_by(36, i => F64((i + 1) / 2) * tau / 36.0 * if i % 2 == 0 { 1.0 } else { -1.0 })
 
-pub fn crossings_along(path: [Pose]) -> List<Opening> {
-  var crossed = List<Opening>()
-  for i in 1..path.size { crossed += hoops.crossings(path[i - 1].eye, path[i].eye) }
-  crossed
+// Whether a path sets out from this pose, and crosses just these openings.
+pub fn leads(from: Pose, path: [Pose], wanted: [Opening]) -> Bool {
+  path.size > 0 and path[0].eye == from.eye and crossings_along(path) == wanted
 }
 
 // Follows a line of sight through all of its openings, and then comes down on the ring path.
 pub fn along_sight(from: Pose, direction: Vec) -> List<Pose>? {
+  claim if result is some(path) { leads(from, path, hoops.sight(from.eye, direction)) }
+
   seen = hoops.sight(from.eye, direction)
   aim = steadied(from.eye, direction.unit())
   distance = try hoops.last_opening_distance(from.eye, aim)
@@ -38,9 +39,8 @@ pub fn along_sight(from: Pose, direction: Vec) -> List<Pose>? {
       exit = from.eye.plus(aim.times(distance + overshoot))
       line = straight(from, Pose { eye: exit, heading: aim.bearing(), tilt: tilt_at(exit) })
       if exit.z < 0.2 or crossings_along(line) != seen { continue }
-      if landing(last_of(line), aim.times(overshoot), clearance) is some(rest) {
-        return line + rest
-      }
+      path = line + (landing(last_of(line), aim.times(overshoot), clearance) else continue)
+      if leads(from, path, seen) { return path }
     }
   }
 
@@ -49,12 +49,15 @@ pub fn along_sight(from: Pose, direction: Vec) -> List<Pose>? {
 
 // Goes round the ring path until one opening shows by itself, and then goes through it.
 pub fn through(from: Pose, opening: Opening) -> List<Pose>? {
+  claim if result is some(path) { leads(from, path, [opening]) }
+
   way_out = try land(from)
   for swing in swings {
     approach = round_ring(last_of(way_out), swing)
     station = last_of(approach)
     direction = clear_view_of(opening, station.eye) else continue
-    if along_sight(station, direction) is some(rest) { return way_out + approach + rest }
+    path = way_out + approach + (along_sight(station, direction) else continue)
+    if leads(from, path, [opening]) { return path }
   }
 
   none
@@ -62,16 +65,24 @@ pub fn through(from: Pose, opening: Opening) -> List<Pose>? {
 
 // Comes down on the ring path without crossing anything.
 pub fn land(from: Pose) -> List<Pose>? {
-  landing(from, at_rest, elbow_room) else landing(from, at_rest, 0.0)
+  claim if result is some(path) { leads(from, path, []) }
+
+  for clearance in [elbow_room, 0.0] {
+    if landing(from, at_rest, clearance) is some(path) and leads(from, path, []) { return path }
+  }
+
+  none
 }
 
 // Walks toward a place on the ground, and stops short of any opening or rim that's in the way.
 pub fn stroll(from: Pose, place: Vec) -> List<Pose>? {
+  claim if result is some(path) { leads(from, path, []) }
+
   goal = Vec.polar(place.bearing(), min(place.radius(), garden_radius), eye_height)
   for tenths in reverse 1..=10 {
     eye = Vec { ..from.eye.toward(goal, F64(tenths) / 10.0), z: eye_height }
     path = straight(from, facing_hoops(eye))
-    if is_open(path, elbow_room) { return path }
+    if is_open(path, elbow_room) and leads(from, path, []) { return path }
   }
 
   none

@@ -1,5 +1,5 @@
 import random { Rng }
-import ./flight { Flight }
+import ./flight { Flight, measured_so_far }
 import ./places { anywhere, between }
 import ./worlds { Hoop }
 
@@ -9,7 +9,7 @@ fn fly(edit rng: Rng, take pose: Pose, path: List<Pose>?) -> List<Opening> {
   var crossed = List<Opening>()
   while not trip.has_landed() {
     crossed += trip.advance(edit pose, between(edit rng, 0.0, 0.25), :smooth)
-    expect pose.eye.z > 0.1
+    expect pose.eye.z > 0.1 and crossed == measured_so_far(trip, pose)
   }
 
   expect pose.eye.z.is_near(eye_height, 1e-6)

@@ -21,11 +21,6 @@ pub const start = Pose {
   tilt: viewing_tilt,
 }
 
-// Every change of place goes through here, so no crossing is missed.
-pub fn move_eye(edit pose: Pose, to: Vec) -> List<Opening> {
-  hoops.crossings(replace(edit pose.eye, to), to)
-}
-
 pub fn walk(edit pose: Pose, forward: F64, rightward: F64) -> List<Opening> {
   offset =
     Vec.polar(pose.heading, forward, 0.0).plus(Vec.polar(pose.heading + tau / 4.0, rightward, 0.0))
@@ -64,9 +59,11 @@ fn stride_count(distance: F64) -> Int { (distance / longest_stride).ceil().to_in
 // Sliding round it would take them off the line of sight that they set out along, and perhaps into
 // a world that they hadn't seen.
 fn stride(edit pose: Pose, wish: Vec) -> List<Opening> {
+  claim result == hoops.crossings(old pose.eye, pose.eye)
+
   is_outside = wish.radius() > garden_radius
   goal = if is_outside { Vec.polar(wish.bearing(), garden_radius, wish.z) } else { wish }
   room = hoops.room_at(goal)
   if room < rim_radius and room < hoops.room_at(pose.eye) { return [] }
-  move_eye(edit pose, goal)
+  hoops.crossings(replace(edit pose.eye, goal), goal)
 }
