@@ -1,10 +1,8 @@
 // Where the wanderer is standing, and what moves them.
 import ./journey
 import ./keys
-import ./rules/camera { Pose }
-import ./rules/flight { Flight, Pace }
-import ./rules/hoops
-import ./rules/pilot
+import ./rules/course { Course }
+import ./rules/flight { Pace }
 import ./rules/space { Vec }
 import ./rules/walking
 import ./rules/worlds { Opening, World }
@@ -13,22 +11,17 @@ const meters_per_second = 7.0
 const radians_per_second = 1.6
 
 pub var pose = walking.start
-var glide: Flight? = none
+var plans = Course()
 
 // The crossings that the wanderer has set out to make, and hasn't made yet.
-pub var ahead: List<Opening> = []
+pub live ahead = @plans.ahead()
 
-pub live is_gliding = @glide is not none
+pub live is_gliding = @plans.is_gliding()
 pub live is_at_rest = not @is_gliding and @ahead.is_empty()
 
 pub fn advance(seconds: F64, pace: Pace) {
-  if edit @glide is some(glide) {
-    crossed = glide.advance(edit @pose, seconds, pace)
-    if glide.has_landed() { @glide = none }
-    @ahead.remove_range(0, min(crossed.size, @ahead.size))
-    journey.cross(crossed)
-  } else if @ahead.first() is some(opening) {
-    if pilot.through(@pose, opening) is some(path) { @glide = Flight(path) } else { stop() }
+  if not @is_at_rest {
+    journey.cross(@plans.advance(edit @pose, seconds, pace))
   } else if keys.is_any_held {
     obey_keys(seconds)
   }
@@ -54,40 +47,19 @@ pub fn look(rightward: F64, upward: F64) {
   if not @is_gliding { walking.look(edit @pose, rightward, upward) }
 }
 
-// Sets off for whatever is down a line of sight. Returns false if there's nowhere to go.
-pub fn go_toward(direction: Vec) -> Bool {
-  path = path_toward(@pose, direction) else return false
-  @glide = Flight(path)
-  @ahead = hoops.sight(@pose.eye, direction)
-  true
-}
+pub fn go_toward(direction: Vec) -> Bool { @plans.go_toward(@pose, direction) }
 
-fn path_toward(from: Pose, direction: Vec) -> List<Pose>? {
-  if not hoops.sight(from.eye, direction).is_empty() { return pilot.along_sight(from, direction) }
-  if direction.z >= 0.0 { return none }
-  pilot.stroll(from, from.eye.plus(direction.times(-from.eye.z / direction.z)))
-}
-
-// Drops any other plans, and makes these crossings.
-pub fn follow(way: [Opening]) {
-  stop()
-  @ahead = way
-}
+pub fn follow(way: [Opening]) { @plans.follow(@pose, way) }
 
 pub fn go_to(world: World) {
   if journey.book.way_to(world) is some(way) { follow(way) }
 }
 
-pub fn then_cross(opening: Opening) { @ahead.push(opening) }
+pub fn then_cross(opening: Opening) { @plans.then_cross(opening) }
 
-// Comes down in the world that the wanderer is in now.
-pub fn stop() {
-  @ahead = []
-  if @is_gliding and pilot.land(@pose) is some(path) { @glide = Flight(path) }
-}
+pub fn stop() { @plans.stop(@pose) }
 
 pub fn return_to_start() {
   @pose = walking.start
-  @glide = none
-  @ahead = []
+  @plans = Course()
 }

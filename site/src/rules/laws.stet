@@ -50,6 +50,16 @@ pub proof fn reversing_leads_back(start: World, route: [Opening]) {
   }
 }
 
+pub proof fn a_detour_undone_changes_nothing(detour: [Opening], way: [Opening]) {
+  claim every start: World {
+    end_of(start, detour + (detour.reversed() + way)) == end_of(start, way)
+  } by {
+    reversing_leads_back(start, detour)
+    routes_join(start, detour, detour.reversed() + way)
+    routes_join(end_of(start, detour), detour.reversed(), way)
+  }
+}
+
 pub proof fn routes_join(start: World, first: [Opening], second: [Opening]) {
   claim end_of(start, first + second) == end_of(end_of(start, first), second)
 
