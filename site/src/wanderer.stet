@@ -34,17 +34,17 @@ fn obey_keys(seconds: F64) {
   walk(keys.axis(:forward, :backward) * distance, keys.axis(:right, :left) * distance)
 }
 
-// A glide can't be steered, so these three wait until it's over.
+// These three wait until a route is over, since one stray crossing would change where it ends.
 pub fn walk(forward: F64, rightward: F64) {
-  if not @is_gliding { journey.cross(walking.walk(edit @pose, forward, rightward)) }
+  if @is_at_rest { journey.cross(walking.walk(edit @pose, forward, rightward)) }
 }
 
 pub fn circle(angle: F64) {
-  if not @is_gliding { journey.cross(walking.circle(edit @pose, angle)) }
+  if @is_at_rest { journey.cross(walking.circle(edit @pose, angle)) }
 }
 
 pub fn look(rightward: F64, upward: F64) {
-  if not @is_gliding { walking.look(edit @pose, rightward, upward) }
+  if @is_at_rest { walking.look(edit @pose, rightward, upward) }
 }
 
 pub fn go_toward(direction: Vec) -> Bool { @plans.go_toward(@pose, direction) }
