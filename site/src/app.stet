@@ -5,10 +5,25 @@ import ./ending { Ending }
 import ./journey
 import ./keys
 import ./names { motto_of, name_of }
+import ./rules/course { Course }
+import ./rules/notebook { Notebook }
+import ./rules/walking
 import ./sidebar { Sidebar }
 import ./stage { Stage }
 import ./trail { Trail }
 import ./wanderer
+
+// Nothing goes in the notebook but what a walk, a drag or a glide has reported.
+claim before journey.cross(noted) {
+  (any walking.walk returned walked { walked == noted })
+    or (any walking.circle returned circled { circled == noted })
+    or (any Course.advance returned flown { flown == noted })
+}
+
+claim never uses Notebook.cross except [journey.cross]
+
+// The notebook is only erased once the wanderer has agreed to that.
+claim before journey.start_again() { dialog.confirm returned true }
 
 view Page() {
   <div

@@ -1,5 +1,5 @@
 import test_tabs { BrowserTab, becomes_true, css, wait }
-import ./visitor { arrive, arrive_in_a_hurry, click_at, garden, here, settle, tally }
+import ./visitor { point, arrive, arrive_in_a_hurry, click_at, garden, here, settle, tally }
 
 with test_tabs
 
@@ -76,4 +76,16 @@ test "a pinch between the glides of a route doesn't change where it ends" {
   for finger in [1, 2] { tab.finger_up(finger: finger) }
   settle(tab)
   expect here(tab) == "Lantern Night" and tally(tab) == "3 of 16 gardens, 2 crossings"
+}
+
+test "a drag that circles among the hoops makes the crossing on its way" {
+  (from, to, world) = each((-0.5, 0.5, "Snowfall"), (0.5, -0.5, "Overgrown"))
+  tab = arrive_in_a_hurry()
+  for _ in 0..8 { tab.scroll_by(garden(), 0.0, -160.0) }
+  expect here(tab) == "Home"
+  point(tab, from, 0.3)
+  tab.pointer_down()
+  point(tab, to, 0.3)
+  tab.pointer_up()
+  expect here(tab) == world
 }
