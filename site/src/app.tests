@@ -1,5 +1,5 @@
 import test_tabs { TestColor, css, wait }
-import ./visitor { arrive, arrive_in_a_hurry, cross, garden, here, hold, pixel }
+import ./visitor { arrive, arrive_in_a_hurry, cross, garden, here, hold, pixel, tally }
 
 with test_tabs
 
@@ -47,4 +47,13 @@ test "a saved notebook that can't be read gives a fresh one" {
 test "random use never breaks the page" {
   set_time_limit(180s)
   arrive_in_a_hurry().run_random_steps(40)
+}
+
+test "a saved trail that ends in a world with no entry gives a fresh notebook" {
+  tab = arrive_in_a_hurry()
+  cross(tab, ["low Ruby"])
+  saved = tab.stored(:local, "notebook") else panic("the crossing was saved")
+  tab.store(:local, "notebook", saved.replace(`"trail":[{"hoop":"ruby"`, `"trail":[{"hoop":"gold"`))
+  tab.reload()
+  expect here(tab) == "Home" and tally(tab) == "1 of 16 gardens, 0 crossings"
 }

@@ -9,6 +9,10 @@ pub const world_count = 16
 pub data Passage { from: World, opening: Opening }
 pub Passage is Json
 
+fn Passage.is_way_out(self, world: World, opening: Opening) -> Bool {
+  @opening == opening and (@from == world or @from == world.through(opening))
+}
+
 pub data Entry { world: World, route: List<Opening> }
 pub Entry is Json
 
@@ -29,8 +33,69 @@ pub type Notebook {
   claim every later in 0..@entries.size {
     every earlier in 0..later { @entries[earlier].world != @entries[later].world }
   }
+  // Home comes first, and the world that the wanderer is in has an entry too.
+  claim @entries.size > 0 and @entries[0].world == :home and @entries[0].route.is_empty()
+  claim lists(@entries, World.home.follow(@trail))
+  // The map joins only worlds that were visited, and has no passage twice.
+  // allow(slow-guard): there are at most sixteen entries by now.
+  claim every it in @passages {
+    lists(@entries, it.from) and lists(@entries, it.from.through(it.opening))
+  }
+  // allow(slow-guard): a list of more than 48 is refused by its 49th passage.
+  claim every later in 0..@passages.size {
+    every earlier in 0..later {
+      not @passages[earlier].is_way_out(@passages[later].from, @passages[later].opening)
+    }
+  }
+  // The trail and the routes use only passages that were walked.
+  claim is_on_map(@passages, @trail)
+  // allow(slow-guard): it takes one pass over each route, and the map is small.
+  claim every entry in @entries { is_on_map(@passages, entry.route) }
+  // It took a crossing to find each world, to walk each passage and to lay each step of the trail.
+  claim @entries.size - 1 <= @passages.size <= @crossing_count and @trail.size <= @crossing_count
+  claim (@crossing_count % 2 == 1) == World.home.follow(@trail).is_odd()
+  // A finished round visited every world, and took at least as many crossings as there are worlds.
+  claim if @finished_in is some(count) {
+    @entries.size == world_count and world_count <= count <= @crossing_count and count % 2 == 0
+  } else {
+    @entries.size < world_count or World.home.follow(@trail) != :home
+  }
 
 pub Notebook is Json
+
+fn lists(entries: [Entry], world: World) -> Bool { entries.any(it => it.world == world) }
+
+fn maps(passages: [Passage], world: World, opening: Opening) -> Bool {
+  passages.any(it => it.is_way_out(world, opening))
+}
+
+fn is_on_map(passages: [Passage], route: [Opening]) -> Bool {
+  claim result == keeps_to(passages, route)
+
+  var world = World.home, is_mapped = true
+  for at, opening in route {
+    invariant world == end_of(:home, route[..at]), is_mapped == keeps_to(passages, route[..at])
+
+    is_mapped = is_mapped and maps(passages, world, opening)
+    world = world.through(opening)
+  }
+
+  is_mapped
+}
+
+spec fn keeps_to(passages: [Passage], route: [Opening]) -> Bool {
+  last = route.last() else return true
+  before = route[..route.size - 1]
+  keeps_to(passages, before) and any it in passages { it.is_way_out(end_of(:home, before), last) }
+}
+
+proof fn a_new_passage_spoils_no_route(passages: [Passage], new: Passage, route: [Opening]) {
+  claim if keeps_to(passages, route) { keeps_to(passages + [new], route) }
+
+  if route.size > 0 {
+    a_new_passage_spoils_no_route(passages, new, route[..route.size - 1])
+  }
+}
 
 pub fn Notebook.new() -> Notebook {
   entries: List<Entry> = [Entry { world: :home, route: [] }]
@@ -39,15 +104,41 @@ pub fn Notebook.new() -> Notebook {
 
 pub fn Notebook.here(self) -> World { World.home.follow(@trail) }
 
-pub fn Notebook.has_visited(self, world: World) -> Bool { @entries.any(it => it.world == world) }
+pub fn Notebook.has_visited(self, world: World) -> Bool { lists(@entries, world) }
 
-pub fn Notebook.is_full(self) -> Bool { World.all.all(world => @has_visited(world)) }
+pub fn Notebook.is_full(self) -> Bool {
+  claim result == every world: World { @has_visited(world) }
+
+  proof sixteen_entries_are_every_world(@entries)
+  @entries.size == world_count
+}
+
+spec fn are_distinct(entries: [Entry]) -> Bool {
+  every later in 0..entries.size {
+    every earlier in 0..later { entries[earlier].world != entries[later].world }
+  }
+}
+
+proof fn sixteen_entries_are_every_world(entries: [Entry]) {
+  require are_distinct(entries)
+  claim entries.size <= world_count
+  claim (entries.size == world_count) == every world: World { lists(entries, world) }
+
+  pigeonhole(entries, it => it.world, World.all)
+  if every world: World { lists(entries, world) } {
+    pigeonhole(World.all, world => world, entries.map(it => it.world))
+  }
+}
 
 fn Notebook.route_to(self, world: World) -> List<Opening>? {
   claim (result is none) == not @has_visited(world)
   claim if result is some(route) { end_of(:home, route) == world }
 
-  @entries.first_where(it => it.world == world)?.route
+  route_in(@entries, world)
+}
+
+fn route_in(entries: [Entry], world: World) -> List<Opening>? {
+  entries.first_where(it => it.world == world)?.route
 }
 
 pub fn Notebook.cross(edit self, opening: Opening) {
@@ -56,9 +147,18 @@ pub fn Notebook.cross(edit self, opening: Opening) {
     @has_visited(world) == (world == @here() or old @has_visited(world))
   }
 
+  claim keeps_worlds(old @entries, @entries)
+  claim every world: World {
+    every way: Opening {
+      maps(@passages, world, way)
+        == (maps(old @passages, world, way)
+          or (way == opening and (world == @here() or world == old @here())))
+    }
+  }
+
   claim @crossing_count == old @crossing_count + 1
-  claim if old @finished_in is none {
-    (@finished_in is not none) == (@here() == :home and @is_full())
+  claim if old @finished_in is none and @here() == :home and @is_full() {
+    @finished_in == @crossing_count
   } else {
     @finished_in == old @finished_in
   }
@@ -66,20 +166,28 @@ pub fn Notebook.cross(edit self, opening: Opening) {
   from = @here()
   to = from.through(opening)
   @crossing_count += 1
+  if not maps(@passages, from, opening) {
+    spec (before, passage) = (@passages, Passage { from, opening })
+    @passages.push(Passage { from, opening })
+
+    proof a_new_passage_spoils_no_route(before, passage, @trail)
+    prove every entry in @entries { keeps_to(@passages, entry.route) } by {
+      a_new_passage_spoils_no_route(before, passage, entry.route)
+    }
+  }
+
   @trail = extended(@trail, opening)
+  prove keeps_to(@passages, @trail)
 
   // A crossing teaches a route to the world ahead, and perhaps a shorter one to the world behind.
-  @offer(Entry { world: to, route: @trail })
-  if @route_to(from) is some(route) { @offer(Entry { world: to, route: route + [opening] }) }
-  if @has_visited(from) and @route_to(to) is some(route) {
-    @offer(Entry { world: from, route: route + [opening] })
-  }
+  offer(edit @entries, Entry { world: to, route: @trail }, @passages)
+  offer_beyond(edit @entries, from, opening, @passages)
+  offer_beyond(edit @entries, to, opening, @passages)
 
-  if not @passages.any(it => it.opening == opening and (it.from == from or it.from == to)) {
-    @passages.push(Passage { from, opening })
+  proof sixteen_entries_are_every_world(@entries)
+  if @finished_in is none and to == :home and @entries.size == world_count {
+    @finished_in = @crossing_count
   }
-
-  if @finished_in is none and to == :home and @is_full() { @finished_in = @crossing_count }
 }
 
 fn extended(trail: [Opening], opening: Opening) -> List<Opening> {
@@ -89,19 +197,45 @@ fn extended(trail: [Opening], opening: Opening) -> List<Opening> {
   if trail.last() == opening { trail[..trail.size - 1] } else { trail + [opening] }
 }
 
+spec fn are_true(entries: [Entry], passages: [Passage]) -> Bool {
+  are_distinct(entries) and every it in entries {
+    end_of(:home, it.route) == it.world and keeps_to(passages, it.route)
+  }
+}
+
+// No world loses its place in the list, and no route gets longer.
+spec fn keeps_worlds(before: [Entry], after: [Entry]) -> Bool {
+  before.size <= after.size and every at, it in before {
+    after[at].world == it.world and after[at].route.size <= it.route.size
+  }
+}
+
+// Offers a world's route and one more crossing, as a route to where that leads.
+fn offer_beyond(edit entries: List<Entry>, near: World, opening: Opening, passages: [Passage]) {
+  proved require are_true(entries, passages) and maps(passages, near, opening)
+  proved require lists(entries, near.through(opening))
+  claim are_true(entries, passages) and keeps_worlds(old entries, entries)
+  claim entries.size == old entries.size
+  claim every world: World { lists(entries, world) == lists(old entries, world) }
+
+  route = route_in(entries, near) else return
+  offer(edit entries, Entry { world: near.through(opening), route: route + [opening] }, passages)
+}
+
 // Writes a route down, unless the notebook has one as short.
-fn Notebook.offer(edit self, take entry: Entry) {
-  proved require end_of(:home, entry.route) == entry.world
+fn offer(edit entries: List<Entry>, take entry: Entry, passages: [Passage]) {
+  proved require are_true(entries, passages)
+  proved require end_of(:home, entry.route) == entry.world and keeps_to(passages, entry.route)
+  claim are_true(entries, passages) and keeps_worlds(old entries, entries)
+  claim entries.size == old entries.size + if lists(old entries, entry.world) { 0 } else { 1 }
   claim every world: World {
-    @has_visited(world) == (world == entry.world or old @has_visited(world))
+    lists(entries, world) == (world == entry.world or lists(old entries, world))
   }
 
-  claim identical(self, Notebook { ..old self, entries: @entries })
-
-  if @entries.find_where(it => it.world == entry.world) is some(at) {
-    if entry.route.size < @entries[at].route.size { @entries[at] = entry }
+  if entries.find_where(it => it.world == entry.world) is some(at) {
+    if entry.route.size < entries[at].route.size { entries[at] = entry }
   } else {
-    @entries.push(entry)
+    entries.push(entry)
   }
 }
 
@@ -115,7 +249,7 @@ pub fn Notebook.way_back(self) -> List<Opening> {
 // A way to a world in the notebook: back along this world's route as far as the fork, and then out
 // along that one's.
 pub fn Notebook.way_to(self, goal: World) -> List<Opening>? {
-  claim (result is none) == not (@has_visited(@here()) and @has_visited(goal))
+  claim (result is none) == not @has_visited(goal)
   claim if result is some(way) { end_of(@here(), way) == goal }
 
   back = try @route_to(@here())

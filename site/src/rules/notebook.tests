@@ -48,3 +48,91 @@ test "a saved notebook reads back, unless a route in it is false" {
   expect json.try_decode<Notebook>(saved) == after([low(:gold)])
   expect json.try_decode<Notebook>(saved.replace("jungle", "moon")) is none
 }
+
+// Low Gold, Ruby, Gold and Azure, four times over.
+fn perfect_round() -> List<Opening> {
+  List.filled_by(16, i => low([Hoop.gold, :ruby, :gold, :azure][i % 4]))
+}
+
+test "the notebook agrees with a plain list of the crossings, and reads back after each" (
+  before: List<Opening>,
+  afterward: List<Opening>,
+) {
+  route = before + perfect_round()[..each(0, 16)] + before.reversed() + afterward
+  var notebook = Notebook(), stays: List<World> = [:home], finished_in: Int? = none
+  var walked = Set<(Int, Int)>()
+  for opening in route {
+    from = stays[stays.size - 1]
+    to = from.through(opening)
+    stays.push(to)
+    walked.add((min(Int(from), Int(to)), max(Int(from), Int(to))))
+    if finished_in is none and to == :home and Set.of(stays).size == 16 {
+      finished_in = stays.size - 1
+    }
+
+    notebook.cross(opening)
+    expect notebook.here() == to and notebook.finished_in == finished_in
+    expect notebook.entries.map(it => it.world) == Set.of(stays).keys()
+    expect notebook.passages.size == walked.size
+    expect json.try_decode<Notebook>(json.encode(notebook)) == notebook
+  }
+}
+
+// What's saved, with none of a Notebook's claims.
+data Forgery {
+  trail: List<Opening>,
+  entries: List<Entry>,
+  passages: List<Passage>,
+  crossing_count: Int,
+  finished_in: Int?,
+}
+
+Forgery is Json
+
+fn is_read_back(route: [Opening], tamper: fn(edit Forgery)) -> Bool {
+  var forgery = json.decode<Forgery>(json.encode(after(route)))
+  tamper(edit forgery)
+  json.try_decode<Notebook>(json.encode(forgery)) is not none
+}
+
+// It leads through Overgrown to Lantern Night, with crossings to spare.
+const dawdle = [low(:gold), low(:gold), low(:gold), low(:gold), low(:gold), low(:ruby)]
+
+test "a saved notebook is refused if it leaves out a world that it must have been in" {
+  expect is_read_back(dawdle, (edit it) => {})
+  expect not is_read_back([], (edit it) => it.entries.clear())
+  for at in 0..3 {
+    expect not is_read_back(dawdle, (edit it) => { _ = it.entries.remove(at) })
+  }
+
+  expect not is_read_back(dawdle, (edit it) => it.trail = [low(:ruby), low(:gold)])
+}
+
+test "a saved notebook is refused if its map isn't of its walk" {
+  for from in [World.moon, :jungle] {
+    extra = Passage { from, opening: low(:azure) }
+    expect not is_read_back(dawdle, (edit it) => it.passages.push(extra))
+  }
+
+  twice = Passage { from: :jungle, opening: low(:gold) }
+  expect not is_read_back(dawdle, (edit it) => it.passages.push(twice))
+
+  // This does lead to Lantern Night, but by passages that weren't walked.
+  shortcut = [high(:gold), high(:ruby)]
+  expect not is_read_back(dawdle, (edit it) => it.trail = shortcut)
+  expect not is_read_back(dawdle, (edit it) => it.entries[2].route = shortcut)
+}
+
+test "a saved notebook is refused if its score can't be right" {
+  round = perfect_round() + [high(:gold), high(:gold)]
+  expect is_read_back(round, (edit it) => it.finished_in = 18)
+  for count in [3, 14, 17, 20] {
+    expect not is_read_back(round, (edit it) => it.finished_in = count)
+  }
+
+  expect not is_read_back(round, (edit it) => it.finished_in = none)
+  expect not is_read_back(dawdle + dawdle[..4] + dawdle, (edit it) => it.finished_in = 16)
+  for count in [0, 5] {
+    expect not is_read_back(dawdle, (edit it) => it.crossing_count = count)
+  }
+}

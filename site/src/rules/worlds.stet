@@ -56,6 +56,11 @@ pub fn World.through(self, opening: Opening) -> World {
   if opening.half == :low { past_low } else { past_low.twin }
 }
 
+// Whether every route to it from home has an odd number of crossings. No world has both kinds.
+pub fn World.is_odd(self) -> Bool {
+  self is :jungle | :dunes | :snow | :autumn | :flood | :blossom | :moon | :clouds
+}
+
 // Where a list of crossings ends.
 pub fn World.follow(self, route: [Opening]) -> World {
   claim result == end_of(self, route)
