@@ -1,5 +1,8 @@
 // Steps and questions that the page tests share.
+import json
 import test_tabs { BrowserTab, becomes_true, css, open_blank_tab, wait }
+import ./rules/notebook { Notebook }
+import ./rules/worlds { World }
 
 pub fn garden() -> Text { css("#garden") }
 
@@ -55,3 +58,31 @@ pub fn settle(tab: BrowserTab) {
 }
 
 pub fn tally(tab: BrowserTab) -> Text { tab.texts(css(".tally strong, .tally span")).join(", ") }
+
+// Puts the wanderer in a world without moving them, as another tab's walk would.
+pub fn put_in(tab: BrowserTab, world: World) {
+  var book = Notebook()
+  for opening in World.home.route_to(world) { book.cross(opening) }
+  tab.store(:local, "notebook", json.encode(book))
+  wait(250ms)
+}
+
+// Walks ahead by the wheel, which takes at most two meters at a time.
+pub fn wheel(tab: BrowserTab, meters: Int) {
+  for done in 0..meters.abs() by 2 {
+    tab.scroll_by(
+      garden(),
+      0.0,
+      F64(min(meters.abs() - done, 2)) * if meters > 0 { -80.0 } else { 80.0 },
+    )
+  }
+}
+
+// Drags to the right by some pixels, and returns the angle that this should circle the hoops by.
+pub fn drag(tab: BrowserTab, pixels: Int) -> F64 {
+  tab.point_at(garden(), 20.0, 300.0)
+  tab.pointer_down()
+  tab.point_at(garden(), 20.0 + F64(pixels), 300.0)
+  tab.pointer_up()
+  F64(pixels) * 3.0 / tab.bounding_box(garden()).height
+}

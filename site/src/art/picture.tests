@@ -1,0 +1,144 @@
+import random
+import test_tabs { BrowserTab, TestColor, wait }
+import ../rules/course { Course }
+import ../rules/walking
+import ../rules/worlds { Opening, low }
+import ../visitor { arrive, arrive_in_a_hurry, drag, garden, put_in, wheel }
+import ./color { Color }
+import ./tracer { Part, Tracer }
+import ./weather { has_weather }
+
+with test_tabs
+
+// How many pixels are read for each part of each world.
+const quota = 6
+
+// Gradients are dithered, and each blend rounds.
+fn is_close(shown: TestColor, color: Color) -> Bool {
+  [(shown.r, 16), (shown.g, 8), (shown.b, 0)].all(
+    ((level, shift)) => (level - ((Int(color) >> shift) & 0xff)).abs() <= 3
+  )
+}
+
+// Expects the canvas to agree with the tracer. Returns the parts of worlds that were compared.
+fn compare(tab: BrowserTab, pose: Pose, here: World) -> List<(World, Part)> {
+  box = tab.bounding_box(garden())
+  plain = Tracer(Camera(pose, box.width, box.height), here)
+  var counts = Map<(World, Part), Int>(), wrong = List<Text>()
+  for (x, y, is_fleck) in places_to_try(plain) {
+    rough = plain.behind_weather(x, y) else continue
+    count = counts.get((rough.world, if is_fleck { :weather } else { rough.part })) else 0
+    if count >= quota { continue }
+    dot = plain.pixel(x, y) else continue
+    counts.get_or_insert((dot.world, dot.part), 0) += 1
+    shown = tab.color_at(garden(), x - 0.5, y - 0.5)
+    if not is_close(shown, dot.color) {
+      found = [shown.r, shown.g, shown.b].map(it => it.hex(2)).join("")
+      wrong.push(
+        "{x}, {y} is {found}, but {dot.world.name} has {dot.part.name} of {dot.color.hex(6)} there"
+      )
+    }
+  }
+
+  expect wrong == []
+  counts.keys()
+}
+
+// The middles of some pixels: those that have weather on them, and a grid in no order.
+fn places_to_try(plain: Tracer) -> List<(F64, F64, Bool)> {
+  var places = List<(F64, F64, Bool)>()
+  for world in World.all {
+    for fleck in plain.flecks[Int(world)] {
+      if plain.world_at(fleck.x, fleck.y) == world {
+        places.push((fleck.x.floor() + 0.5, fleck.y.floor() + 0.5, true))
+      }
+    }
+  }
+
+  for x in 0..Int(plain.camera.width) by 10 {
+    for y in 0..Int(plain.camera.height) by 5 { places.push((F64(x) + 0.5, F64(y) + 0.5, false)) }
+  }
+
+  var rng = random.new(0)
+  rng.shuffle(edit places)
+  places.filter(((x, y, _)) => 0.0 < x < plain.camera.width and 0.0 < y < plain.camera.height)
+}
+
+// A speck of weather needs a large window, and slow frames would make the canvas coarser.
+fn look_closely(tab: BrowserTab) {
+  tab.set_frame_rate(30)
+  tab.resize(1280, 800)
+}
+
+// Circles the hoops by a drag and then walks toward them, and returns where that should end.
+fn move(tab: BrowserTab, pixels: Int, meters: Int) -> Pose {
+  var pose = walking.start
+  if pixels > 0 { _ = walking.circle(edit pose, drag(tab, pixels)) }
+  _ = walking.walk(edit pose, F64(meters), 0.0)
+  wheel(tab, meters)
+  look_closely(tab)
+  pose
+}
+
+test "from outside the hoops, each opening shows its own world's ground, plants and weather" {
+  set_time_limit(120s)
+  (here, pixels, meters, beyond) = each(
+    (World.home, 0, 10, World.snow),
+    (World.jungle, 74, 0, World.flood),
+    (World.snow, 140, 11, World.reef),
+  )
+  tab = arrive_in_a_hurry()
+  pose = move(tab, pixels, meters)
+  put_in(tab, here)
+  compared = compare(tab, pose, here)
+  for part in [Part.ground, :plant, :weather] { expect compared.has((beyond, part)) }
+  expect Set.of(compared.map(it => it.0)).size >= 8
+}
+
+test "from among the hoops, each of the sixteen worlds shows as itself through an opening" {
+  set_time_limit(240s)
+  tab = arrive_in_a_hurry()
+  pose = move(tab, 140, 21)
+  for here in World.all {
+    put_in(tab, here)
+    compared = compare(tab, pose, here)
+    beyond = here.through(low(:azure))
+    for part in [Part.sky, :ground, :plant] { expect compared.has((beyond, part)) }
+    expect compared.has((beyond, :weather)) == has_weather(beyond)
+  }
+}
+
+test "from the air, before and between crossings, each opening shows its own world" {
+  set_time_limit(120s)
+
+  // A click is rounded to a whole so these are whole.
+  (x, y, frames, crossing_count) = each((230.0, 168.0, 6, 0), (285.0, 210.0, 8, 1))
+  tab = arrive()
+  box = tab.bounding_box(garden())
+  var pose = walking.start, plans = Course(), crossed = List<Opening>()
+  expect plans.go_toward(pose, Camera(pose, box.width, box.height).ray(x, y))
+  for _ in 0..frames { crossed += plans.advance(edit pose, 0.25, :smooth) }
+  expect pose.eye.z > 5.0 and crossed.size == crossing_count
+
+  tab.point_at(garden(), x, y)
+  tab.pointer_down()
+  tab.pointer_up()
+  wait(250ms * frames)
+
+  // A cut pauses before it lands, which holds the eye in midair with the weather standing still.
+  tab.press("escape")
+  tab.set_reduced_motion(true)
+  look_closely(tab)
+  wait(100ms)
+  here = World.home.follow(crossed)
+  beyond = compare(tab, pose, here).filter(it => it.0 != here).map(it => it.1)
+  for part in [Part.sky, :ground, :plant, :weather] { expect beyond.has(part) }
+}
+
+test "a plant that stands in front of an opening is of the wanderer's own world" {
+  set_time_limit(120s)
+  tab = arrive_in_a_hurry()
+  pose = move(tab, 220, -2)
+  put_in(tab, :sunflowers)
+  expect compare(tab, pose, :sunflowers).has((:sunflowers, :plant_in_front))
+}

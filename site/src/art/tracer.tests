@@ -1,0 +1,154 @@
+// A slow, plain painter for the tests to compare the canvas with. It follows one pixel's line of
+// sight to the first thing that it meets, and colors that by the world that a walk to it would end
+// in. It shares the page's shapes and colors, but not its panes, clipping, cache or
+// `is_before_hoops`.
+import ../rules/camera { Camera }
+import ../rules/hoops
+import ../rules/worlds { World }
+import ./color { Color, mix }
+import ./cutout
+import ./drawing { Drawing, Extent, Ink, Point, fills, polygons_of }
+import ./ground { ground_along }
+import ./layout { Role, variant_count }
+import ./palettes { palette_of }
+import ./plantings { species_of }
+import ./scenery { Sighting }
+import ./sky { air_along }
+import ./weather { Fleck, flecks_of }
+
+// A plant that stands in front of an opening isn't of the world that shows round it.
+pub type Part = sky | ground | plant | plant_in_front | weather
+
+// `patch` tells apart the surfaces of one part.
+pub data Dot { world: World, part: Part, patch: (Int, Int), color: Color }
+
+// A layer has no polygons if they couldn't be read, and no color if it can be seen through.
+data Leaf { polygons: List<List<Point>>?, color: Color? }
+data Figure { size: F64, extent: Extent, leaves: List<Leaf> }
+
+pub type Tracer {
+  pub readonly camera: Camera,
+  here: World,
+  props: List<Sighting>,
+  // These two are by world.
+  figures: List<List<Figure>>,
+  pub readonly flecks: List<List<Fleck>>,
+}
+
+pub fn Tracer.new(camera: Camera, here: World) -> Tracer {
+  figures = World.all.map(
+    world => Role.all.flat_map(
+      role => List.filled_by(variant_count, variant => figure_of(world, role, variant))
+    )
+  )
+  props = scenery.sightings(camera, 0.0).reversed()
+  Tracer { camera, here, props, figures, flecks: World.all.map(world => flecks_of(camera, world)) }
+}
+
+fn figure_of(world: World, role: Role, variant: Int) -> Figure {
+  species = species_of(world, role)
+  var sketch = Drawing(variant)
+  species.draw(edit sketch)
+  haze = if role is :tree | :other_tree { 0.2 * F64(variant) } else { 0.0 }
+  leaves = sketch.layers.map(layer => Leaf {
+    polygons: polygons_of(layer.outline),
+    color: match (layer.ink, species.blooms.get(variant)) {
+      (:halo, _) => none
+      (:accent, some(bloom)) => bloom
+      else => mix(species.inks[Int(layer.ink)], palette_of(world).horizon, haze)
+    },
+  })
+
+  Figure { size: species.size, extent: sketch.extent, leaves }
+}
+
+// What's at a point of the picture, leaving out the rims and the weather. It's none where that's
+// something that this doesn't paint, such as a hill, a glow or a reflection.
+pub fn Tracer.behind_weather(self, x: F64, y: F64) -> Dot? {
+  (eye, ray) = (@camera.eye, @camera.ray(x, y))
+  var is_mirrored = false
+  for number, prop in @props {
+    if (x - prop.stance.x).abs() > 2.5 * prop.stance.height { continue }
+    world = @here.follow(hoops.crossings(eye, eye.plus(ray.times(prop.depth))))
+    figure = @figures[Int(world)][prop.slot]
+    if figure.leaf_at(prop.stance, x, y) is some(at) {
+      part: Part = if world == @world_at(x, y) { :plant } else { :plant_in_front }
+      return Dot { world, part, patch: (number, at), color: try figure.color_of(at) }
+    }
+
+    if world is :flood | :crystal and figure.leaf_at(prop.reflection, x, y) is not none {
+      is_mirrored = true
+    }
+  }
+
+  if is_mirrored { return none }
+  world = @world_at(x, y)
+  if ray.z >= 0.0 {
+    return Dot { world, part: :sky, patch: (0, 0), color: try air_along(ray, world) }
+  }
+
+  (surface, color) = ground_along(eye, ray, palette_of(world))
+  Dot { world, part: :ground, patch: (surface, 0), color }
+}
+
+fn Figure.leaf_at(self, stance: cutout.Stance, x: F64, y: F64) -> Int? {
+  unit = stance.height * @size / 100.0
+  up = (stance.y - y) / unit
+  across = (x - stance.x) / unit.abs() - stance.lean * up
+  if across.abs() > @extent.side or not (@extent.bottom < up < @extent.top) { return none }
+  @leaves.find_last_where(it => if it.polygons is some(shapes) {
+    fills(shapes, (across, up))
+  } else {
+    true
+  })
+}
+
+fn Figure.color_of(self, at: Int) -> Color? {
+  if @leaves[at].polygons is none { none } else { @leaves[at].color }
+}
+
+pub fn Tracer.world_at(self, x: F64, y: F64) -> World {
+  @here.follow(hoops.sight(@camera.eye, @camera.ray(x, y)))
+}
+
+// What the pixel with this middle should show, or none if it's near the edge of anything.
+pub fn Tracer.pixel(self, x: F64, y: F64) -> Dot? {
+  if @is_near_rim(x, y) { return none }
+  var dot = try @behind_weather(x, y)
+  for dx in [-1.6, -0.8, 0.0, 0.8, 1.6] {
+    for dy in [-1.6, -0.8, 0.0, 0.8, 1.6] {
+      near = try @behind_weather(x + dx, y + dy)
+      if (near.world, near.part, near.patch) != (dot.world, dot.part, dot.patch) { return none }
+    }
+  }
+
+  world = @world_at(x, y)
+  for fleck in @flecks[Int(world)] {
+    if not Fleck { ..fleck, wide: fleck.wide + 1.0, tall: fleck.tall + 1.0 }.covers(x, y) {
+      continue
+    }
+
+    // A canvas draws a very small oval thinner than it is, so it has to cover more than the pixel.
+    if not [-1.0, 1.0].all(dx => [-1.0, 1.0].all(dy => fleck.covers(x + dx, y + dy))) {
+      return none
+    }
+
+    // The page paints some of the plants on the lawn over the weather, and some under it.
+    if dot.part is :plant | :plant_in_front and @props[dot.patch.0].depth < 30.0 { return none }
+    dot = Dot { ..dot, part: :weather, color: mix(dot.color, fleck.color, fleck.opacity) }
+  }
+
+  dot
+}
+
+fn Tracer.is_near_rim(self, x: F64, y: F64) -> Bool {
+  direction = @camera.ray(x, y).unit()
+  var distance = 0.0
+  while distance < 60.0 {
+    gap = hoops.room_at(@camera.eye.plus(direction.times(distance))) - hoops.rim_radius
+    if gap < 3.0 * distance / @camera.focal_length + 0.01 { return true }
+    distance += gap / 2.0
+  }
+
+  false
+}
