@@ -1,5 +1,8 @@
 import test_tabs { BrowserTab, becomes_true, css, wait }
-import ./visitor { point, arrive, arrive_in_a_hurry, click_at, garden, here, settle, tally }
+import ./visitor {
+  arrive, arrive_in_a_hurry, click_at, drag, garden, here, hold, pixel, point, put_in, settle,
+  tally, wheel,
+}
 
 with test_tabs
 
@@ -88,4 +91,27 @@ test "a drag that circles among the hoops makes the crossing on its way" {
   point(tab, to, 0.3)
   tab.pointer_up()
   expect here(tab) == world
+}
+
+// Each of these lines passes two or three centimeters from a rim's edge, eighteen meters ahead.
+test "a walker is stopped just when a rim is painted straight ahead" {
+  set_time_limit(120s)
+  (pixels, is_blocked) = each((82, false), (86, true), (116, true), (119, false))
+  tab = arrive_in_a_hurry()
+  _ = drag(tab, pixels)
+  wheel(tab, 15)
+
+  // Only the rims look the same in every world.
+  (x, horizon) = pixel(tab, 0.0, 0.205)
+  colors = [World.embers, :home].map(world => {
+    put_in(tab, world)
+    tab.color_at(garden(), x, horizon)
+  })
+
+  expect (colors[0] == colors[1]) == is_blocked
+
+  hold(tab, "w", 250ms)
+  seen = tab.texts(css(".sight strong")).join("")
+  hold(tab, "w", 3s)
+  expect seen != "Home" and here(tab) == if is_blocked { "Home" } else { seen }
 }
