@@ -11,10 +11,11 @@ test "the page opens on the gravel path at home" {
 }
 
 test "walking through the hoops leaves home, and walking backward returns" {
+  (forward, backward) = each(("w", "down"), ("up", "s"))
   tab = arrive()
-  hold(tab, "w", 3s)
+  hold(tab, forward, 3s)
   expect here(tab) != "Home"
-  hold(tab, "down", 3s)
+  hold(tab, backward, 3s)
   expect here(tab) == "Home"
 }
 

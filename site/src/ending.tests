@@ -1,5 +1,5 @@
 import test_tabs { css, role, wait }
-import ./visitor { arrive, arrive_in_a_hurry, cross, here, tally }
+import ./visitor { arrive, arrive_in_a_hurry, blueness, cross, here, tally }
 
 with test_tabs
 
@@ -18,6 +18,9 @@ test "the round ends at home, is celebrated once, and is remembered" {
 
   cross(tab, lap[3..])
   expect tab.has_text(role(:dialog), verdict) and tab.count(css("dialog li")) == 16
+  autumn = tab.texts(css("dialog li")).find("Leaf Fall") else panic("every world is listed")
+  expect blueness(tab, "dialog li:nth-child(1) canvas") > 40
+  expect blueness(tab, "dialog li:nth-child({autumn + 1}) canvas") < -40
   tab.click("Keep wandering")
   cross(tab, ["low Gold", "low Gold"])
   expect not tab.is_visible(role(:dialog))

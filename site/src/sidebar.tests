@@ -1,5 +1,5 @@
 import test_tabs { css, wait }
-import ./visitor { arrive, arrive_in_a_hurry, click_at, cross, here, settle, tally }
+import ./visitor { arrive, arrive_in_a_hurry, blueness, click_at, cross, here, settle, tally }
 
 with test_tabs
 
@@ -27,6 +27,14 @@ test "a world's postcard shows that world" {
   home_sky = tab.color_at(css(".entries li:not(.here) canvas"), 60.0, 4.0)
   autumn_sky = tab.color_at(css(".entries li.here canvas"), 60.0, 4.0)
   expect home_sky.b > home_sky.r + 40 and autumn_sky.r > autumn_sky.b + 40
+
+  // Each of those was painted in its own world, but these are all painted in Leaf Fall.
+  tab.reload()
+  expect blueness(tab, ".entries li:not(.here) canvas") > 40
+  expect blueness(tab, ".entries li.here canvas") < -40
+  tab.click("Map")
+  expect blueness(tab, ".atlas [aria-label='Go to Home'] canvas") > 40
+  expect blueness(tab, ".atlas [aria-label='Go to Leaf Fall'] canvas") < -40
 }
 
 test "Go leads from one noted world to another" {

@@ -148,7 +148,10 @@ test "each key moves the view the way that the guide says" {
     ("d", 750ms, 0.0, 0.2, "Overgrown"),
     ("q", 250ms, 0.125, 0.21, "Snowfall"),
     ("e", 250ms, -0.1, 0.15, "Overgrown"),
+    ("left", 250ms, 0.125, 0.21, "Snowfall"),
+    ("right", 250ms, -0.1, 0.15, "Overgrown"),
     ("r", 500ms, 0.0, 0.05, "Blossom"),
+    ("f", 250ms, 0.0, -0.2, "The Moon"),
   )
   tab = arrive_in_a_hurry()
   hold(tab, key, time)

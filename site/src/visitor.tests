@@ -86,3 +86,10 @@ pub fn drag(tab: BrowserTab, pixels: Int) -> F64 {
   tab.pointer_up()
   F64(pixels) * 3.0 / tab.bounding_box(garden()).height
 }
+
+// How much bluer than red a postcard's sky is. Home's is blue, and Leaf Fall's is orange.
+pub fn blueness(tab: BrowserTab, postcard: Str) -> Int {
+  box = tab.bounding_box(css(postcard))
+  sky = tab.color_at(css(postcard), 0.68 * box.width, 0.06 * box.height)
+  sky.b - sky.r
+}
