@@ -79,10 +79,13 @@ pub fn stroll(from: Pose, place: Vec) -> List<Pose>? {
   claim if result is some(path) { leads(from, path, []) }
 
   goal = Vec.polar(place.bearing(), min(place.radius(), garden_radius), eye_height)
+
+  // Someone who's already close to a rim may still walk away from it.
+  clearance = min(elbow_room, hoops.room_at(from.eye))
   for tenths in reverse 1..=10 {
     eye = Vec { ..from.eye.toward(goal, F64(tenths) / 10.0), z: eye_height }
     path = straight(from, facing_hoops(eye))
-    if is_open(path, elbow_room) and leads(from, path, []) { return path }
+    if is_open(path, clearance) and leads(from, path, []) { return path }
   }
 
   none

@@ -58,3 +58,15 @@ test "there's a way out from just under the hoops' center, and from just over it
   pose = facing_hoops(each(Vec(0.26, 0.01, 5.55), Vec(1.2, -1.26, 4.0), Vec(0.0, 0.1, 7.0)))
   expect fly(edit rng, pose, land(pose)).is_empty()
 }
+
+test "a walker who has met a rim can still glide through any opening, or stroll back" (
+  opening: Opening,
+) {
+  var rng = random.new(0)
+  var pose = Pose { ..walking.start, heading: walking.start.heading + each(-0.13, -0.05, 0.18) }
+  _ = walking.walk(edit pose, 44.0, 0.0)
+  expect hoops.room_at(pose.eye) < 0.3
+  expect fly(edit rng, pose, through(pose, opening)) == [opening]
+  behind = pose.eye.minus(Vec.polar(pose.heading, 2.0, 0.0))
+  expect fly(edit rng, pose, stroll(pose, behind)).is_empty()
+}
