@@ -54,6 +54,7 @@ pub proof fn a_detour_undone_changes_nothing(detour: [Opening], way: [Opening]) 
   claim every start: World {
     end_of(start, detour + (detour.reversed() + way)) == end_of(start, way)
   } by {
+    // The whole is the detour, then its reverse, which is back at the start, and then the way.
     reversing_leads_back(start, detour)
     routes_join(start, detour, detour.reversed() + way)
     routes_join(end_of(start, detour), detour.reversed(), way)

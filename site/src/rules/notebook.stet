@@ -170,6 +170,7 @@ pub fn Notebook.cross(edit self, opening: Opening) {
     spec (before, passage) = (@passages, Passage { from, opening })
     @passages.push(Passage { from, opening })
 
+    // The trail and the routes were on the old map, so they're on this one.
     proof a_new_passage_spoils_no_route(before, passage, @trail)
     prove every entry in @entries { keeps_to(@passages, entry.route) } by {
       a_new_passage_spoils_no_route(before, passage, entry.route)

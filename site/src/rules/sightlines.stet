@@ -3,7 +3,6 @@
 // Looking measures one long line, and walking measures many short ones. These laws say that the two
 // agree if they find the same passes. That they do find them is a matter of floats, and is tested.
 import ./hoops
-import ./laws
 import ./planes { Pass, Sides, crossed_by, divider, sides_after }
 import ./space { Vec }
 import ./worlds { Opening, World, end_of }
@@ -88,9 +87,6 @@ proof fn worlds_join(world: World, start: Sides, first: [Pass], second: [Pass]) 
   claim sides_after(start, first + second) == sides_after(middle, second)
   claim end_of(world, crossed_by(start, first + second))
     == end_of(end_of(world, crossed_by(start, first)), crossed_by(middle, second))
-
-  passes_join(start, first, second)
-  laws.routes_join(world, crossed_by(start, first), crossed_by(middle, second))
 }
 
 proof fn passes_join(start: Sides, first: [Pass], second: [Pass]) {
