@@ -19,23 +19,36 @@ It's a web page that draws on a 2D canvas, written in Stet. Stet's pages are exp
 
 ## The rules that it keeps
 
-The hoops are three ellipses in planes at right angles. The worlds are the sixteen elements of the Pauli group: the low openings multiply by X, Y and Z, and the high ones by −X, −Y and −Z. The proofs are about lists of crossings. The geometry that turns a step or a pixel into such a list uses floats, and is only tested.
+The hoops are three ellipses in planes at right angles. The worlds are the sixteen elements of the Pauli group: the low openings multiply by X, Y and Z, and the high ones by −X, −Y and −Z.
+
+The proofs stop at the floats. Those measure a line's *passes*: which planes it goes through, in what order, and whether inside each rim. What follows from the passes is proved. That the measuring is right is only tested, and so is everything that the page paints or shows.
 
 | Rule | Proved | Only tested |
 |-|-|-|
-| The world that you see is the one that you reach | Nothing | The picture, the label, walking and gliding all ask one function, `hoops.crossings`, and agree on generated lines of sight. On the real canvas, the sky seen in an opening is the sky after going there |
-| Reversing your crossings leads back | For any list of crossings, from any world | That walking a line backward reverses its crossings, and that a glide crosses just what it was asked to |
+| The world that you see is the one that you reach | Steps that find the same passes as one look cross the same openings, and no step misses a plane or counts it twice. After a click that's accepted, the crossings ahead are just those on its line of sight. A glide makes the crossings ahead in order, however its frames fall | That steps do find the same passes, and that a walk reports all of its steps. That a glide makes each crossing as the eye goes through. Which line a pixel, the label or a click stands for. The real canvas's sky, ground, plants and weather, against a plain painter, in all sixteen worlds, from the path, among the hoops and in the air |
+| A walker is stopped just where a rim is drawn (see below) | Nothing | 360 walks from round the ring path and generated ones from anywhere, against a slow measure of the rims, and four on the real canvas |
+| Reversing your crossings leads back | For any list of crossings, from any world. A line that's walked backward reverses its crossings, if it finds its passes in reverse | That it does find them in reverse |
+| Stop, Go and Retrace do as they say, even in the middle of a glide | If there's a way down, Stop leaves no crossing ahead. What's ahead after Go or Retrace leads where that route does. No crossing is dropped unless there's no path through it | That there always is a way down. The buttons and keys, and that walking waits until a route is over |
 | Every world can be reached | From any other, in at most three crossings | That a path through each opening is found from wherever you are |
-| No seams show in midair | The four crossings round a line where two openings meet end in the world where they began | That those are the only places where a seam could be, and that worlds only meet along a rim in the picture |
+| No seams show in midair | The four crossings round a line where two openings meet end in the world where they began. A line that passes two planes at once ends in the same world in either order, unless it's inside the cut hoop and outside the cutting one | That no line is, that those are the only places where a seam could be, and that worlds only meet along a rim in the picture |
 | Overlaps lead somewhere else again | One opening never leads to the world that you're in. Two different hoops lead where no single opening does, and all three lead where no two do | |
 | Order matters | Swapping two different hoops in a pair of crossings changes where it ends | |
-| The notebook tells the truth | Each route leads from home to its world. A crossing adds just the world that it reaches, and no world is listed twice. The lists for Go and Retrace end where they should, and a hint ends in an unvisited world. The round finishes when you're first home with all sixteen | That shorter routes replace longer ones, the map, the final score, saving, and everything that the page shows |
+| The notebook tells the truth | Each route leads from home to its world, by passages on the map. Home and the world that you're in are listed, none is listed twice, and the map joins only listed worlds. A crossing adds just its own world and passage, and lengthens no route. Go has a way to every listed world, the lists for Go and Retrace end where they should, and a hint ends in an unvisited world. The round finishes when you're first home with all sixteen, and scores the crossings so far, which are at least sixteen. The page notes only crossings that a walk, a drag or a glide reported, and Start again waits for a yes | That every reported crossing is noted, and only once. That shorter routes replace longer ones, and saving |
+
+Two things are checked at run time:
+
+- **A glide's path,** each time that one is planned. The pilot proposes shapes, and takes one only if it starts at the eye and crosses just what was seen or asked for. The proofs about glides rest on that check, and don't say that a path is found. If none is, a click says so, and a route stops where it is.
+- **A saved notebook,** when it's read. One that breaks a notebook's claims gives way to a fresh one. That refuses false routes, missing worlds, stray passages and impossible counts. The whole walk isn't saved, so a careful forgery, such as a better score that's still possible, is read back.
+
+The plain painter in site/src/art/tracer.tests shares the page's shapes and colors, so it checks which world each thing belongs to, and not how it looks. It leaves out hills, suns, stars, glows, reflections, a few oddly shaped plants and the edges of things, and it sees the weather standing still.
 
 ## Choices where the brief is silent
 
 - An opening leads to the same world from either side.
 - The high openings can't be reached on foot, so a click carries you along the line of sight through the air. A line that grazes a rim is nudged to one through the same openings. Every world can also be reached on foot.
 - A walker is stopped just when their eye would go into a rim as it's drawn, which is a tube 48 cm thick. They halt within 5 cm of it, since sliding round it would change their line. A line that clears every rim is never stopped, and one that goes more than 2 mm into a rim always is. Plants stop nobody, and the garden's edge, 30 m out, turns a walker aside.
+- Esc or Stop comes down on the ring path, in the world that the glide has got to.
+- An opening shows its own world's weather all the way from the eye, so snow doesn't fall in front of a view where it isn't snowing.
 - A world counts as visited even if you only pass through it between two openings. Every crossing counts toward the score, including those of Go and Retrace.
 - Stepping straight back rubs out the trail's last crossing, and coming home clears it.
 - The notebook and the world that you're in are saved in the browser, and shared by its tabs. A reload puts you back on the path in that world.
@@ -43,8 +56,8 @@ The hoops are three ellipses in planes at right angles. The worlds are the sixte
 
 ## The code
 
-- site/src/rules/ has no vars or views. `worlds`, `laws` and `notebook` have the claims. `hoops`, `camera` and `panes` have the geometry, and `walking`, `pilot` and `flight` have the movement.
+- site/src/rules/ has no vars or views. `worlds` and `notebook` have the game, `hoops`, `planes`, `camera` and `panes` have the geometry, and `walking`, `pilot`, `flight` and `course` have the movement. `laws` and `sightlines` are all proofs.
 - site/src/art/ paints. Every world has the same `layout`, and `plantings` says what fills it.
-- site/src/ has the state (`journey`, `wanderer` and `keys`) and the views.
+- site/src/ has the state (`journey`, `wanderer` and `keys`) and the views. `app` has the claims about the whole page.
 
 The page uses Stet's look, dialog, tabs, toasts, tooltips and extra/gestures. It leaves out widgets/shortcuts, which hears presses while walking needs held keys, and extra/data_table, since the routes are a short list of cards with nothing to sort. The label over a view isn't a tooltip, because it follows a point on the canvas and not an element.
