@@ -25,12 +25,12 @@ The proofs stop at the floats. Those measure a line's *passes*: which planes it 
 
 | Rule | Proved | Only tested |
 |-|-|-|
-| The world that you see is the one that you reach | Steps that find the same passes as one look cross the same openings, and no step misses a plane or counts it twice. After a click that's accepted, the crossings ahead are just those on its line of sight. A glide makes the crossings ahead in order, however its frames fall | That steps do find the same passes, and that a walk reports all of its steps. That a glide makes each crossing as the eye goes through. Which line a pixel, the label or a click stands for. The real canvas's sky, ground, plants and weather, against a plain painter, in all sixteen worlds, from the path, among the hoops and in the air |
+| The world that you see is the one that you reach | Steps that find the same passes as one look cross the same openings, and no step misses a plane or counts it twice. After a click that's accepted, the crossings ahead are just those on its line of sight. However its frames fall, a glide takes its crossings from the front of those, and has made them all when it lands | That steps do find the same passes, and that a walk reports all of its steps. That a glide lands, and makes each crossing as the eye goes through. Which line a pixel, the label or a click stands for. The real canvas's sky, ground, plants and weather, against a plain painter: all sixteen worlds from one place among the hoops, four views from outside them and two from the air |
 | A walker is stopped just where a rim is drawn (see below) | Nothing | 360 walks from round the ring path and generated ones from anywhere, against a slow measure of the rims, and four on the real canvas |
 | Reversing your crossings leads back | For any list of crossings, from any world. A line that's walked backward reverses its crossings, if it finds its passes in reverse | That it does find them in reverse |
-| Stop, Go and Retrace do as they say, even in the middle of a glide | If there's a way down, Stop leaves no crossing ahead. What's ahead after Go or Retrace leads where that route does. No crossing is dropped unless there's no path through it | That there always is a way down. The buttons and keys, and that walking waits until a route is over |
+| Stop, Go and Retrace do as they say, even in the middle of a glide | If a way down is found, Stop leaves no crossing ahead. What's ahead after Go or Retrace leads where that route does. No crossing is dropped unless there's no path through it | That one is always found. The buttons and keys, and that walking waits until a route is over |
 | Every world can be reached | From any other, in at most three crossings | That a path through each opening is found from wherever you are |
-| No seams show in midair | The four crossings round a line where two openings meet end in the world where they began. A line that passes two planes at once ends in the same world in either order, unless it's inside the cut hoop and outside the cutting one | That no line is, that those are the only places where a seam could be, and that worlds only meet along a rim in the picture |
+| No seams show in midair | The four crossings round a line where two openings meet end in the world where they began. A line that passes two planes at once ends in the same world in either order, unless it's inside the cut hoop and outside the cutting one | That the shorter axis of a cut hoop lies inside the cutting one, so that this can't happen. That those are the only places where a seam could be, and that worlds only meet along a rim in the picture |
 | Overlaps lead somewhere else again | One opening never leads to the world that you're in. Two different hoops lead where no single opening does, and all three lead where no two do | |
 | Order matters | Swapping two different hoops in a pair of crossings changes where it ends | |
 | The notebook tells the truth | Each route leads from home to its world, by passages on the map. Home and the world that you're in are listed, none is listed twice, and the map joins only listed worlds. A crossing adds just its own world and passage, and lengthens no route. Go has a way to every listed world, the lists for Go and Retrace end where they should, and a hint ends in an unvisited world. The round finishes when you're first home with all sixteen, and scores the crossings so far, which are at least sixteen. The page notes only crossings that a walk, a drag or a glide reported, and Start again waits for a yes | That every reported crossing is noted, and only once. That shorter routes replace longer ones, and saving |
