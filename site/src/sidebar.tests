@@ -46,6 +46,18 @@ test "Go leads from one noted world to another" {
   expect here(tab) == "Crystal" and tab.is_disabled("Go to Crystal")
 }
 
+test "Go takes a passage that's on the map, and doesn't go round by home" {
+  tab = arrive_in_a_hurry()
+
+  // This loop goes out by Lantern Night and Leaf Fall, and comes home by Embers and The Flood.
+  cross(tab, ["low Gold", "low Ruby", "low Gold", "low Azure", "low Ruby", "low Azure"])
+  cross(tab, ["low Azure"])
+  tab.click("Go to Embers")
+  expect tab.texts(css("#ahead")) == ["Ahead low Ruby"]
+  settle(tab)
+  expect here(tab) == "Embers" and tally(tab) == "6 of 16 gardens, 8 crossings"
+}
+
 test "a long trail is retraced in reverse, even after a double click" {
   tab = arrive_in_a_hurry()
   cross(tab, ["low Gold", "low Ruby", "low Gold", "low Ruby", "low Gold", "high Ruby", "low Azure"])
