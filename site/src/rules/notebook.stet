@@ -70,11 +70,12 @@ fn maps(passages: [Passage], world: World, opening: Opening) -> Bool {
 }
 
 fn is_on_map(passages: [Passage], route: [Opening]) -> Bool {
-  claim result == keeps_to(passages, route)
+  claim result == keeps_to(passages, :home, route)
 
   var world = World.home, is_mapped = true
   for at, opening in route {
-    invariant world == end_of(:home, route[..at]), is_mapped == keeps_to(passages, route[..at])
+    invariant world == end_of(:home, route[..at]),
+      is_mapped == keeps_to(passages, :home, route[..at])
 
     is_mapped = is_mapped and maps(passages, world, opening)
     world = world.through(opening)
@@ -83,14 +84,15 @@ fn is_on_map(passages: [Passage], route: [Opening]) -> Bool {
   is_mapped
 }
 
-spec fn keeps_to(passages: [Passage], route: [Opening]) -> Bool {
+spec fn keeps_to(passages: [Passage], start: World, route: [Opening]) -> Bool {
   last = route.last() else return true
   before = route[..route.size - 1]
-  keeps_to(passages, before) and any it in passages { it.is_way_out(end_of(:home, before), last) }
+  keeps_to(passages, start, before)
+    and any it in passages { it.is_way_out(end_of(start, before), last) }
 }
 
 proof fn a_new_passage_spoils_no_route(passages: [Passage], new: Passage, route: [Opening]) {
-  claim if keeps_to(passages, route) { keeps_to(passages + [new], route) }
+  claim if keeps_to(passages, :home, route) { keeps_to(passages + [new], :home, route) }
 
   if route.size > 0 {
     a_new_passage_spoils_no_route(passages, new, route[..route.size - 1])
@@ -172,13 +174,13 @@ pub fn Notebook.cross(edit self, opening: Opening) {
 
     // The trail and the routes were on the old map, so they're on this one.
     proof a_new_passage_spoils_no_route(before, passage, @trail)
-    prove every entry in @entries { keeps_to(@passages, entry.route) } by {
+    prove every entry in @entries { keeps_to(@passages, :home, entry.route) } by {
       a_new_passage_spoils_no_route(before, passage, entry.route)
     }
   }
 
   @trail = extended(@trail, opening)
-  prove keeps_to(@passages, @trail)
+  prove keeps_to(@passages, :home, @trail)
 
   // A crossing teaches a route to the world ahead, and perhaps a shorter one to the world behind.
   offer(edit @entries, Entry { world: to, route: @trail }, @passages)
@@ -200,7 +202,7 @@ fn extended(trail: [Opening], opening: Opening) -> List<Opening> {
 
 spec fn are_true(entries: [Entry], passages: [Passage]) -> Bool {
   are_distinct(entries) and every it in entries {
-    end_of(:home, it.route) == it.world and keeps_to(passages, it.route)
+    end_of(:home, it.route) == it.world and keeps_to(passages, :home, it.route)
   }
 }
 
@@ -226,7 +228,8 @@ fn offer_beyond(edit entries: List<Entry>, near: World, opening: Opening, passag
 // Writes a route down, unless the notebook has one as short.
 fn offer(edit entries: List<Entry>, take entry: Entry, passages: [Passage]) {
   proved require are_true(entries, passages)
-  proved require end_of(:home, entry.route) == entry.world and keeps_to(passages, entry.route)
+  proved require end_of(:home, entry.route) == entry.world
+    and keeps_to(passages, :home, entry.route)
   claim are_true(entries, passages) and keeps_worlds(old entries, entries)
   claim entries.size == old entries.size + if lists(old entries, entry.world) { 0 } else { 1 }
   claim every world: World {
@@ -247,11 +250,22 @@ pub fn Notebook.way_back(self) -> List<Opening> {
   @trail.reversed()
 }
 
+spec fn leads_by_map(passages: [Passage], start: World, way: [Opening], goal: World) -> Bool {
+  keeps_to(passages, start, way) and end_of(start, way) == goal
+}
+
 // A way to a world in the notebook: back along this world's route as far as the fork, and then out
 // along that one's.
 pub fn Notebook.way_to(self, goal: World) -> List<Opening>? {
   claim (result is none) == not @has_visited(goal)
-  claim if result is some(way) { end_of(@here(), way) == goal }
+  claim if result is some(way) { leads_by_map(@passages, @here(), way, goal) }
+
+  // Every crossing counts toward the score, so Go mustn't waste any.
+  claim every other: List<Opening> {
+    if leads_by_map(@passages, @here(), other, goal) {
+      result is some(way) and way.size <= other.size
+    }
+  }
 
   back = try @route_to(@here())
   out = try @route_to(goal)
