@@ -15,7 +15,7 @@ It's a web page that draws on a 2D canvas, written in Stet. Stet's pages are exp
 - **Drag** to circle the hoops, and scroll or pinch to go nearer.
 - **W A S D** walk, **Q E** turn, and **R F** look up and down. The arrow keys walk and turn too.
 - Each hoop has a **low** opening and a **high** one. The six buttons go through one at a time, so the whole game can be played without the picture.
-- The **notebook** keeps a route to each world that you've found, and a map. **Go** takes you to one, and **Retrace my steps** makes your crossings in reverse.
+- The **notebook** keeps a route to each world that you've found, and a map. **Go** takes you to one by the shortest way on your map, and **Retrace my steps** makes your crossings in reverse.
 
 ## The rules that it keeps
 
@@ -33,7 +33,7 @@ The proofs stop at the floats. Those measure a line's *passes*: which planes it 
 | No seams show in midair | The four crossings round a line where two openings meet end in the world where they began. A line that passes two planes at once ends in the same world in either order, unless it's inside the cut hoop and outside the cutting one | That the shorter axis of a cut hoop lies inside the cutting one, so that this can't happen. That those are the only places where a seam could be, and that worlds only meet along a rim in the picture |
 | Overlaps lead somewhere else again | One opening never leads to the world that you're in. Two different hoops lead where no single opening does, and all three lead where no two do | |
 | Order matters | Swapping two different hoops in a pair of crossings changes where it ends | |
-| The notebook tells the truth | Each route leads from home to its world, by passages on the map. Home and the world that you're in are listed, none is listed twice, and the map joins only listed worlds. A crossing adds just its own world and passage, and lengthens no route. Go has a way to every listed world, the lists for Go and Retrace end where they should, and a hint ends in an unvisited world. The round finishes when you're first home with all sixteen, and scores the crossings so far, which are at least sixteen. The page notes only crossings that a walk, a drag or a glide reported, and Start again waits for a yes | That every reported crossing is noted, and only once. That shorter routes replace longer ones, and saving |
+| The notebook tells the truth | Each route leads from home to its world, by passages on the map. Home and the world that you're in are listed, none is listed twice, and the map joins only listed worlds. A crossing adds just its own world and passage, and lengthens no route. Go has a way to every listed world, which keeps to the map and is as short as the map allows. Retrace's list ends at home, and a hint ends in an unvisited world. The round finishes when you're first home with all sixteen, and scores the crossings so far, which are at least sixteen. The page notes only crossings that a walk, a drag or a glide reported, and Start again waits for a yes | That every reported crossing is noted, and only once. That shorter routes replace longer ones, and saving |
 
 Two things are checked at run time:
 

@@ -61,7 +61,7 @@ pub proof fn a_detour_undone_changes_nothing(detour: [Opening], way: [Opening]) 
   }
 }
 
-pub proof fn routes_join(start: World, first: [Opening], second: [Opening]) {
+proof fn routes_join(start: World, first: [Opening], second: [Opening]) {
   claim end_of(start, first + second) == end_of(end_of(start, first), second)
 
   if second.size > 0 { routes_join(start, first, second[..second.size - 1]) }

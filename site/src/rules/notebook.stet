@@ -254,8 +254,7 @@ spec fn leads_by_map(passages: [Passage], start: World, way: [Opening], goal: Wo
   keeps_to(passages, start, way) and end_of(start, way) == goal
 }
 
-// A way to a world in the notebook: back along this world's route as far as the fork, and then out
-// along that one's.
+// The shortest way to a world in the notebook, by passages that have been walked.
 pub fn Notebook.way_to(self, goal: World) -> List<Opening>? {
   claim (result is none) == not @has_visited(goal)
   claim if result is some(way) { leads_by_map(@passages, @here(), way, goal) }
@@ -267,16 +266,90 @@ pub fn Notebook.way_to(self, goal: World) -> List<Opening>? {
     }
   }
 
-  back = try @route_to(@here())
   out = try @route_to(goal)
-  var fork = 0
-  while fork < back.size and fork < out.size and back[fork] == out[fork] { fork += 1 }
+  ways = shortest_ways(@passages, @here())
 
-  proof laws.routes_join(:home, back[..fork], back[fork..])
-  proof laws.routes_join(:home, out[..fork], out[fork..])
-  proof laws.reversing_leads_back(end_of(:home, back[..fork]), back[fork..])
-  proof laws.routes_join(@here(), back[fork..].reversed(), out[fork..])
-  back[fork..].reversed() + out[fork..]
+  // The trail joins this world to home, and the goal's route joins home to the goal.
+  proof no_route_beats_settled_ways(ways, @passages, :home, @trail)
+  proof no_route_beats_settled_ways(ways, @passages, :home, out)
+  prove every other: List<Opening> {
+    if leads_by_map(@passages, @here(), other, goal) {
+      ways.get(goal) is some(way) and way.size <= other.size
+    }
+  } by {
+    no_route_beats_settled_ways(ways, @passages, @here(), other)
+  }
+
+  ways.get(goal)
+}
+
+// The best way that's known to each world, from one start.
+type Ways = Map<World, List<Opening>>
+
+// This ends, since each shortcut either adds a world or shortens a way.
+fn shortest_ways(passages: [Passage], start: World) -> Ways {
+  claim are_ways_from(result, passages, start) and is_settled(result, passages)
+
+  var ways = Ways()
+  ways[start] = []
+  while shortcut(ways, passages) is some((near, opening)) {
+    invariant are_ways_from(ways, passages, start)
+
+    ways[near.through(opening)] = ways[near] + [opening]
+  }
+
+  ways
+}
+
+fn shortcut(ways: Ways, passages: [Passage]) -> (World, Opening)? {
+  for Passage { from, opening } in passages {
+    for near in [from, from.through(opening)] {
+      if is_shortcut(ways, near, opening) { return (near, opening) }
+    }
+  }
+
+  none
+}
+
+// Whether this crossing reaches a world that has no way yet, or reaches it sooner.
+fn is_shortcut(ways: Ways, near: World, opening: Opening) -> Bool {
+  way = ways.get(near) else return false
+  known = ways.get(near.through(opening)) else return true
+  way.size + 1 < known.size
+}
+
+spec fn are_ways_from(ways: Ways, passages: [Passage], start: World) -> Bool {
+  ways.get(start) is some(stay)
+    and stay.is_empty()
+    and every world, way in ways { leads_by_map(passages, start, way, world) }
+}
+
+spec fn is_settled(ways: Ways, passages: [Passage]) -> Bool {
+  every it in passages {
+    not is_shortcut(ways, it.from, it.opening)
+      and not is_shortcut(ways, it.from.through(it.opening), it.opening)
+  }
+}
+
+// Once no shortcut is left, a route on the map has a way to both of its ends or to neither, and the
+// way to its far end is no longer than going along it.
+proof fn no_route_beats_settled_ways(
+  ways: Ways,
+  passages: [Passage],
+  start: World,
+  route: [Opening],
+) {
+  require is_settled(ways, passages)
+  claim if keeps_to(passages, start, route) {
+    ways.has(start) == ways.has(end_of(start, route))
+      and if ways.get(start) is some(near) and ways.get(end_of(start, route)) is some(far) {
+        far.size <= near.size + route.size
+      }
+  }
+
+  if route.size > 0 {
+    no_route_beats_settled_ways(ways, passages, start, route[..route.size - 1])
+  }
 }
 
 // A way to the nearest world that hasn't been visited.

@@ -33,6 +33,16 @@ test "the way between two worlds turns at the fork" {
   expect notebook.way_to(:moon) is none
 }
 
+// The proof doesn't say that the search ends.
+test "the search for a way ends, whatever loops the map has" (
+  wandering: List<Opening>,
+  goal: World,
+) {
+  notebook = after(perfect_round() + wandering)
+  way = notebook.way_to(goal) else panic("every world is listed")
+  expect notebook.here().follow(way) == goal and way.size <= 8
+}
+
 test "following the hints and then the way back always finishes" (start: List<Opening>) {
   var notebook = after(start)
   while notebook.hint() is some(way) {
