@@ -1,5 +1,7 @@
 import test_tabs { BrowserTab, TestColor, css, wait }
-import ./visitor { arrive, arrive_in_a_hurry, click_at, garden, here, hold, pixel, point, settle }
+import ./visitor {
+  arrive, arrive_in_a_hurry, click_at, garden, here, hold, pixel, point, settle, tally, wheel,
+}
 
 with test_tabs
 
@@ -157,4 +159,15 @@ test "each key moves the view the way that the guide says" {
   hold(tab, key, time)
   point(tab, x, y)
   expect tab.texts(css(".sight strong")) == [name]
+}
+
+// On a Mac or on Linux the menu opens at the press, and the page never hears the button come up.
+test "after the browser's menu has opened, moving the mouse doesn't circle the hoops" {
+  tab = arrive_in_a_hurry()
+  wheel(tab, 16)
+  point(tab, -0.5, 0.3)
+  tab.pointer_down()
+  tab.fire_event(garden(), "contextmenu")
+  point(tab, 0.5, 0.3)
+  expect tally(tab) == "1 of 16 gardens, 0 crossings"
 }
