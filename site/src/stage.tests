@@ -171,3 +171,40 @@ test "after the browser's menu has opened, moving the mouse doesn't circle the h
   point(tab, 0.5, 0.3)
   expect tally(tab) == "1 of 16 gardens, 0 crossings"
 }
+
+// The ways in which a press can end with no release on the picture.
+type PressEnd = release_outside | menu | interruption
+
+test "however a press ends, the mouse then only aims, and a click goes where the label says" (
+  ending: PressEnd,
+) {
+  set_time_limit(120s)
+  tab = arrive_in_a_hurry()
+  if ending == :interruption {
+    tab.finger_down(garden(), 450.0, 20.0)
+  } else {
+    tab.point_at(garden(), 450.0, 20.0)
+    tab.pointer_down()
+  }
+
+  match ending {
+    :release_outside => {
+      // This is just off the picture, so the drag hardly turns the view.
+      tab.point_at(garden(), 462.0, 20.0)
+      tab.pointer_up()
+    }
+    :menu => tab.fire_event(garden(), "contextmenu")
+    :interruption => tab.cancel_touch()
+  }
+
+  point(tab, -0.275, 0.22)
+  expect tab.texts(css(".sight strong")) == ["Snowfall"]
+
+  // The test's own mouse is still down. Letting go of it isn't a click.
+  if ending == :menu { tab.pointer_up() }
+  wait(1s)
+  expect here(tab) == "Home"
+  click_at(tab, -0.275, 0.22)
+  settle(tab)
+  expect here(tab) == "Snowfall"
+}
