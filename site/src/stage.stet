@@ -81,6 +81,11 @@ fn move_pointer(event: PointerEvent) {
   }
 }
 
+// The browser's menu takes the button's release. A finger's long press is canceled if it opens one.
+fn open_menu(event: PointerEvent) {
+  if not event.touch { @pointers = gestures.Pointers() }
+}
+
 fn click(event: PointerEvent) {
   // The second half of a double click would undo whatever the first had begun, even on a button
   // that has since moved away.
@@ -112,6 +117,7 @@ pub view Stage() {
     on.click={click(event)}
     on.pointerleave={@aim = :nowhere}
     on.pointercancel={@pointers.cancel(event)}
+    on.contextmenu={open_menu(event)}
     on.keydown.enter={travel(@aimed_at else (@lens.width / 2.0, @lens.horizon))}
     on.wheel={turn_wheel(event)}
   ></canvas>

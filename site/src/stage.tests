@@ -175,10 +175,9 @@ test "after the browser's menu has opened, moving the mouse doesn't circle the h
 // The ways in which a press can end with no release on the picture.
 type PressEnd = release_outside | menu | interruption
 
-test "however a press ends, the mouse then only aims, and a click goes where the label says" (
-  ending: PressEnd,
-) {
+test "however a press ends, the mouse then only aims, and a click goes where the label says" {
   set_time_limit(120s)
+  ending = each(PressEnd.release_outside, PressEnd.menu, PressEnd.interruption)
   tab = arrive_in_a_hurry()
   if ending == :interruption {
     tab.finger_down(garden(), 450.0, 20.0)
