@@ -123,6 +123,25 @@ test "Enter goes into the view straight ahead" {
   expect here(tab) == "Toadstools"
 }
 
+test "Enter goes straight ahead while the mouse rests on the sky" {
+  tab = arrive_in_a_hurry()
+  point(tab, 0.45, -0.3)
+  tab.press_in(garden(), "enter")
+  settle(tab)
+  expect here(tab) == "Toadstools"
+}
+
+test "holding Enter down goes into one view, and not on into the next" {
+  tab = arrive_in_a_hurry()
+  tab.focus(garden())
+  tab.key_down("enter")
+  settle(tab)
+  tab.key_repeat("enter")
+  settle(tab)
+  tab.key_up("enter")
+  expect tally(tab) == "3 of 16 gardens, 2 crossings"
+}
+
 test "clicking the path, or pinching, brings the hoops nearer" {
   tab = arrive_in_a_hurry()
   point(tab, 0.45, 0.1)
