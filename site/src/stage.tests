@@ -142,6 +142,33 @@ test "holding Enter down goes into one view, and not on into the next" {
   expect tally(tab) == "3 of 16 gardens, 2 crossings"
 }
 
+test "Enter makes the same crossings whether the mouse is on the sky, the ground or a view" {
+  set_time_limit(120s)
+  (x, y) = each((-0.45, -0.1), (0.45, 0.35), (-0.275, 0.22), (0.0, 0.0))
+  tab = arrive_in_a_hurry()
+  point(tab, x, y)
+  tab.press_in(garden(), "enter")
+  expect tab.texts(css("#ahead")) == ["Ahead low Gold low Azure"]
+}
+
+test "on any control that sets off, a held Enter counts as one press" {
+  set_time_limit(120s)
+  (control, count) =
+    each((garden(), 2), ("Go through high Ruby", 1), ("Go to Home", 2), ("Retrace my steps", 2))
+  tab = arrive_in_a_hurry()
+  tab.press_in(garden(), "enter")
+  settle(tab)
+  tab.focus(control)
+  tab.key_down("enter")
+  for _ in 0..9 {
+    wait(250ms)
+    tab.key_repeat("enter")
+  }
+
+  expect tab.texts(css(".tally span")) == ["{2 + count} crossings"]
+  expect not tab.is_visible(css("#ahead"))
+}
+
 test "clicking the path, or pinching, brings the hoops nearer" {
   tab = arrive_in_a_hurry()
   point(tab, 0.45, 0.1)
