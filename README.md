@@ -13,7 +13,7 @@ It's a web page that draws on a 2D canvas, written in Stet. Stet's pages are exp
 
 - **Click or tap a view** to glide down that line of sight, or open ground to stroll there. Esc stops.
 - **Drag** to circle the hoops, and scroll or pinch to go nearer.
-- **W A S D** walk, **Q E** turn, and **R F** look up and down. The arrow keys walk and turn too.
+- **W A S D** walk, **Q E** turn, and **R F** look up and down. The arrow keys walk and turn too. With the focus on the picture, **Enter** glides into the view straight ahead.
 - Each hoop has a **low** opening and a **high** one. The six buttons go through one at a time, so the whole game can be played without the picture.
 - The **notebook** keeps a route to each world that you've found, and a map. **Go** takes you to one by the shortest way on your map, and **Retrace my steps** makes your crossings in reverse.
 

@@ -26,9 +26,11 @@ var size = (1.0, 1.0)
 // This camera measures in the page's pixels, as the pointer does, and not in the canvas's.
 live lens = Camera(wanderer.pose, @size.0, @size.1)
 
+live straight_ahead = (@lens.width / 2.0, @lens.horizon)
+
 live aimed_at: (F64, F64)? = match @aim {
   :nowhere => none
-  :ahead => (@lens.width / 2.0, @lens.horizon)
+  :ahead => @straight_ahead
   :pointer(x, y) => (x, y)
 }
 
@@ -118,7 +120,7 @@ pub view Stage() {
     on.pointerleave={@aim = :nowhere}
     on.pointercancel={@pointers.cancel(event)}
     on.contextmenu={open_menu(event)}
-    on.keydown.enter={travel(@aimed_at else (@lens.width / 2.0, @lens.horizon))}
+    on.keydown.enter={if not event.repeat { travel(@straight_ahead) }}
     on.wheel={turn_wheel(event)}
   ></canvas>
   if @aimed_at is some((x, y)) and not @in_sight.is_empty() and not wanderer.is_gliding {
