@@ -36,6 +36,15 @@ test "while walking, the label says what's straight ahead" {
   expect here(tab) == "Toadstools" and not tab.is_visible(css(".sight"))
 }
 
+test "the label of a view at the picture's right edge isn't cut off" {
+  tab = arrive_in_a_hurry()
+  wheel(tab, 16)
+  tab.point_at(garden(), 455.0, 200.0)
+  label = tab.bounding_box(css(".sight"))
+  expect tab.texts(css(".sight")) == ["Toadstools not yet visited low Gold low Azure"]
+  expect label.x + label.width <= tab.bounding_box(garden()).width
+}
+
 test "keys, drags and a second click don't knock a glide off its line" {
   tab = arrive()
   point(tab, 0.0, 0.0)
