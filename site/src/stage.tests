@@ -45,6 +45,24 @@ test "the label of a view at the picture's right edge isn't cut off" {
   expect label.x + label.width <= tab.bounding_box(garden()).width
 }
 
+test "wherever the pointer is, its label is wholly in the picture, and over it or under it" {
+  set_time_limit(120s)
+  (width, height) = each((820, 420), (360, 640))
+  tab = arrive_in_a_hurry()
+  wheel(tab, 20)
+  tab.resize(width, height)
+  wait(250ms)
+  picture = tab.bounding_box(garden())
+  for x in [1.0, 60.0, picture.width / 2.0, picture.width - 60.0, picture.width - 1.0] {
+    for y in [1.0, 89.0, 91.0, picture.height * 0.7] {
+      tab.point_at(garden(), x, y)
+      label = tab.bounding_box(css(".sight"))
+      expect 0.0 <= label.x <= x <= label.x + label.width <= picture.width
+      expect 0.0 <= label.y and label.y + label.height <= picture.height
+    }
+  }
+}
+
 test "keys, drags and a second click don't knock a glide off its line" {
   tab = arrive()
   point(tab, 0.0, 0.0)
