@@ -12,14 +12,18 @@ canvas.inviting {
   cursor: pointer;
 }
 
+/* The label slides to stay in the picture, and its tip stays at the pointer. */
 .sight {
+  --tip: clamp(100% - var(--room-right), 50%, var(--room-left));
+
   position: absolute;
+  left: var(--room-left);
   display: grid;
   justify-items: center;
   gap: 0.15rem;
   width: max-content;
   padding: 0.35rem 0.7rem 0.5rem;
-  translate: -50% calc(-100% - 12px);
+  translate: calc(-1 * var(--tip)) calc(-100% - 12px);
   pointer-events: none;
 }
 
@@ -27,16 +31,17 @@ canvas.inviting {
   content: "";
   position: absolute;
   top: 100%;
+  left: calc(var(--tip) - 8px);
   border: 8px solid transparent;
   border-top-color: var(--paper);
 }
 
 .sight.below {
-  translate: -50% 28px;
+  translate: calc(-1 * var(--tip)) 28px;
 }
 
 .sight.below::after {
-  inset: auto auto 100%;
+  inset-block: auto 100%;
   rotate: 180deg;
 }
 

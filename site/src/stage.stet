@@ -131,7 +131,13 @@ pub view Stage() {
 view SightLabel(x: F64, y: F64) {
   live world = journey.here.follow(@in_sight)
 
-  <div class="sight slip" class.below={y < 90.0} style.left="{x}px" style.top="{y}px">
+  <div
+    class="sight slip"
+    class.below={y < 90.0}
+    style.--room-left="{x}px"
+    style.--room-right="{@size.0 - x}px"
+    style.top="{y}px"
+  >
     <p>
       <strong>{name_of(@world)}</strong>
       if not journey.book.has_visited(@world) { <em>" not yet visited"</em> }
