@@ -9,6 +9,12 @@ It's a web page that draws on a 2D canvas, written in Stet. Stet's pages are exp
     stet prove
     stet release        # writes the site to site/dist
 
+## Open questions for the owner
+
+- **Should a noted route be the shortest on the map?** It's a route that worked, and it can be longer. After a perfect round Crystal's has fourteen crossings, though Go gets there from home in two.
+- **Should the keyboard aim where it's looking?** Its label and Enter keep to the level line that W walks, even when R has tipped that out of the picture. So only a pointer can name a high view before going there.
+- **Should the page say when a saved notebook can't be read?** It starts a fresh one without a word. The old text is kept in the browser, under `notebook.unread`.
+
 ## How to play
 
 - **Click or tap a view** to glide down that line of sight, or open ground to stroll there. Esc stops.
@@ -28,12 +34,12 @@ The proofs stop at the floats. Those measure a line's *passes*: which planes it 
 | The world that you see is the one that you reach | Steps that find the same passes as one look cross the same openings, and no step misses a plane or counts it twice. After a click that's accepted, the crossings ahead are just those on its line of sight. However its frames fall, a glide takes its crossings from the front of those, and has made them all when it lands | That steps do find the same passes, and that a walk reports all of its steps. That a glide lands, and makes each crossing as the eye goes through. Which line a pixel, the label or a click stands for. The real canvas's sky, ground, plants and weather, against a plain painter: all sixteen worlds from one place among the hoops, four views from outside them and two from the air |
 | A walker is stopped just where a rim is drawn (see below) | Nothing | 360 walks from round the ring path and generated ones from anywhere, against a slow measure of the rims, and four on the real canvas |
 | Reversing your crossings leads back | For any list of crossings, from any world. A line that's walked backward reverses its crossings, if it finds its passes in reverse | That it does find them in reverse |
-| Stop, Go and Retrace do as they say, even in the middle of a glide | If a way down is found, Stop leaves no crossing ahead. What's ahead after Go or Retrace leads where that route does. No crossing is dropped unless there's no path through it | That one is always found. The buttons and keys, and that walking waits until a route is over |
+| Stop, Go and Retrace do as they say, even in the middle of a glide | If a way down is found, Stop leaves no crossing ahead. What's ahead after Go or Retrace leads where that route does. A route is only given up if no path is found through its next opening | That one is always found. The buttons and keys, and that walking waits until a route is over |
 | Every world can be reached | From any other, in at most three crossings | That a path through each opening is found from wherever you are |
 | No seams show in midair | The four crossings round a line where two openings meet end in the world where they began. A line that passes two planes at once ends in the same world in either order, unless it's inside the cut hoop and outside the cutting one | That the shorter axis of a cut hoop lies inside the cutting one, so that this can't happen. That those are the only places where a seam could be, and that worlds only meet along a rim in the picture |
 | Overlaps lead somewhere else again | One opening never leads to the world that you're in. Two different hoops lead where no single opening does, and all three lead where no two do | |
 | Order matters | Swapping two different hoops in a pair of crossings changes where it ends | |
-| The notebook tells the truth | Each route leads from home to its world, by passages on the map. Home and the world that you're in are listed, none is listed twice, and the map joins only listed worlds. A crossing adds just its own world and passage, and lengthens no route. Go has a way to every listed world, which keeps to the map and is as short as the map allows. Retrace's list ends at home, and a hint ends in an unvisited world. The round finishes when you're first home with all sixteen, and scores the crossings so far, which are at least sixteen. The page notes only crossings that a walk, a drag or a glide reported, and Start again waits for a yes | That every reported crossing is noted, and only once. That shorter routes replace longer ones, and saving |
+| The notebook tells the truth | Each route leads from home to its world, by passages on the map. Home and the world that you're in are listed, none is listed twice, and the map joins only listed worlds. A crossing adds just its own world and passage, and lengthens no route. Go has a way to every listed world, which keeps to the map and is as short as the map allows. Retrace's list ends at home, and a hint ends in an unvisited world. The round finishes when you're first home with all sixteen, and scores the crossings so far, which are at least sixteen. The page notes only crossings that a walk, a drag or a glide reported, and Start again waits for a yes | That every reported crossing is noted, and only once. That Retrace's list is your own crossings, in reverse. That a shorter route from home replaces a longer one when you walk it. That the search for Go's way ends, and saving |
 
 Two things are checked at run time:
 
@@ -45,8 +51,9 @@ The plain painter in site/src/art/tracer.tests shares the page's shapes and colo
 ## Choices where the brief is silent
 
 - An opening leads to the same world from either side.
-- The high openings can't be reached on foot, so a click carries you along the line of sight through the air. A line that grazes a rim is nudged to one through the same openings. Every world can also be reached on foot.
+- The high openings can't be reached on foot, so a click carries you along the line of sight through the air. A line that grazes a rim is nudged to one through the same openings, and a glide that can't get clear brushes through the rim. Every world can also be reached on foot.
 - A walker is stopped just when their eye would go into a rim as it's drawn, which is a tube 48 cm thick. They halt within 5 cm of it, since sliding round it would change their line. A line that clears every rim is never stopped, and one that goes more than 2 mm into a rim always is. Plants stop nobody, and the garden's edge, 30 m out, turns a walker aside.
+- A stroll crosses nothing, and keeps 70 cm from the rims. It stops short where it has to, and is refused if it can't go a tenth of the way.
 - Esc or Stop comes down on the ring path, in the world that the glide has got to.
 - An opening shows its own world's weather all the way from the eye, so snow doesn't fall in front of a view where it isn't snowing.
 - A world counts as visited even if you only pass through it between two openings. Every crossing counts toward the score, including those of Go and Retrace.

@@ -22,7 +22,7 @@ claim before journey.cross(noted) {
 
 claim never uses Notebook.cross except [journey.cross]
 
-// The notebook is only erased once the wanderer has agreed to that.
+// Start again only erases the notebook once the wanderer has agreed to that.
 claim before journey.start_again() { dialog.confirm returned true }
 
 view Page() {
