@@ -57,6 +57,8 @@ pub proof fn a_detour_undone_changes_nothing(detour: [Opening], way: [Opening]) 
     // The whole is the detour, then its reverse, which is back at the start, and then the way.
     reversing_leads_back(start, detour)
     routes_join(start, detour, detour.reversed() + way)
+
+    // What follows the detour splits in the same way.
     routes_join(end_of(start, detour), detour.reversed(), way)
   }
 }
