@@ -150,6 +150,13 @@ test "Enter goes into the view straight ahead" {
   expect here(tab) == "Toadstools"
 }
 
+test "Space goes into the view straight ahead" {
+  tab = arrive_in_a_hurry()
+  tab.press_in(garden(), "space")
+  settle(tab)
+  expect here(tab) == "Toadstools"
+}
+
 test "Enter goes straight ahead while the mouse rests on the sky" {
   tab = arrive_in_a_hurry()
   point(tab, 0.45, -0.3)
