@@ -1,6 +1,7 @@
 import test_tabs { BrowserTab, TestColor, css, wait }
 import ./visitor {
-  arrive, arrive_in_a_hurry, click_at, garden, here, hold, pixel, point, settle, tally, wheel,
+  arrive, arrive_in_a_hurry, click_at, garden, here, hold, pixel, point, put_in, settle, tally,
+  wheel,
 }
 
 with test_tabs
@@ -201,6 +202,40 @@ test "on any control that sets off, a held Enter counts as one press" {
 
   expect tab.texts(css(".tally span")) == ["{2 + count} crossings"]
   expect not tab.is_visible(css("#ahead"))
+}
+
+// Presses a key on the button that's so many Tabs on from the picture, and returns all that the
+// page shows once the key has been held and let go. It's none if what's there isn't a button.
+fn after_pressing(tab: BrowserTab, tab_count: Int, key: Str) -> Text? {
+  tab.reload()
+  put_in(tab, :snow)
+  tab.focus(garden())
+  for _ in 0..tab_count { tab.press("tab") }
+  if not tab.is_visible(css(":is(button, [role=button]):focus")) { return none }
+  tab.key_down(key)
+  for _ in 0..5 {
+    wait(250ms)
+    tab.key_repeat(key)
+  }
+
+  tab.key_up(key)
+  settle(tab)
+  tab.screen()
+}
+
+test "on whatever a screen reader calls a button, Space does just what Enter does" {
+  set_time_limit(180s)
+  tab = arrive_in_a_hurry()
+  put_in(tab, :snow)
+  var buttons_left = tab.count(css(":is(button:enabled, [role=button]):not([tabindex='-1'])"))
+  for tab_count in 0..20 {
+    if buttons_left == 0 { break }
+    by_enter = after_pressing(tab, tab_count, "enter") else continue
+    expect after_pressing(tab, tab_count, "space") == by_enter
+    buttons_left -= 1
+  }
+
+  expect buttons_left == 0
 }
 
 test "clicking the path, or pinching, brings the hoops nearer" {
