@@ -94,6 +94,10 @@ fn click(event: PointerEvent) {
   if @was_tap and event.click_count < 2 { travel((event.x, event.y)) }
 }
 
+fn press(event: KeyEvent) {
+  if not event.repeat { travel(@straight_ahead) }
+}
+
 fn travel(pixel: (F64, F64)) {
   if not wanderer.go_toward(@lens.ray(pixel.0, pixel.1)) {
     toasts.show("There's no way there. Choose a view inside a hoop, or some open ground.")
@@ -120,7 +124,8 @@ pub view Stage() {
     on.pointerleave={@aim = :nowhere}
     on.pointercancel={@pointers.cancel(event)}
     on.contextmenu={open_menu(event)}
-    on.keydown.enter={if not event.repeat { travel(@straight_ahead) }}
+    on.keydown.enter={press(event)}
+    on.keydown.space.prevent={press(event)}
     on.wheel={turn_wheel(event)}
   ></canvas>
   if @aimed_at is some((x, y)) and not @in_sight.is_empty() and not wanderer.is_gliding {

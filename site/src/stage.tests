@@ -204,20 +204,14 @@ test "on any control that sets off, a held Enter counts as one press" {
   expect not tab.is_visible(css("#ahead"))
 }
 
-// Presses a key on the button that's so many Tabs on from the picture, and returns all that the
-// page shows once the key has been held and let go. It's none if what's there isn't a button.
-fn after_pressing(tab: BrowserTab, tab_count: Int, key: Str) -> Text? {
+// All that the page shows once a key has been held down on a control in Snowfall, and let go.
+fn after_pressing(tab: BrowserTab, control: Str, key: Str) -> Text {
   tab.reload()
   put_in(tab, :snow)
-  tab.focus(garden())
-  for _ in 0..tab_count { tab.press("tab") }
-  if not tab.is_visible(css(":is(button, [role=button]):focus")) { return none }
+  tab.focus(control)
   tab.key_down(key)
-  for _ in 0..5 {
-    wait(250ms)
-    tab.key_repeat(key)
-  }
-
+  wait(1s)
+  tab.key_repeat(key)
   tab.key_up(key)
   settle(tab)
   tab.screen()
@@ -227,15 +221,17 @@ test "on whatever a screen reader calls a button, Space does just what Enter doe
   set_time_limit(180s)
   tab = arrive_in_a_hurry()
   put_in(tab, :snow)
-  var buttons_left = tab.count(css(":is(button:enabled, [role=button]):not([tabindex='-1'])"))
-  for tab_count in 0..20 {
-    if buttons_left == 0 { break }
-    by_enter = after_pressing(tab, tab_count, "enter") else continue
-    expect after_pressing(tab, tab_count, "space") == by_enter
-    buttons_left -= 1
+  button = ":is(button:enabled, [role=button]):not([tabindex='-1'])"
+  count = tab.count(css(button))
+  var names = List<Text>()
+  while names.size < count {
+    tab.press("tab")
+    if tab.is_visible(css("{button}:focus")) { names.push(tab.name_of(css(":focus"))) }
   }
 
-  expect buttons_left == 0
+  for name in names {
+    expect after_pressing(tab, name, "space") == after_pressing(tab, name, "enter")
+  }
 }
 
 test "clicking the path, or pinching, brings the hoops nearer" {
