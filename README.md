@@ -9,19 +9,15 @@ It's a web page that draws on a 2D canvas, written in Stet. Stet's pages are exp
     stet prove
     stet release        # writes the site to site/dist
 
-## Open questions for the owner
-
-- **Should a noted route be the shortest on the map?** It's a route that worked, and it can be longer. After a perfect round Crystal's has fourteen crossings, though Go gets there from home in two.
-- **Should the keyboard aim where it's looking?** Its label and Enter keep to the level line that W walks, even when R has tipped that out of the picture. So only a pointer can name a high view before going there.
-- **Should the page say when a saved notebook can't be read?** It starts a fresh one without a word. The old text is kept in the browser, under `notebook.unread`.
-
 ## How to play
 
 - **Click or tap a view** to glide down that line of sight, or open ground to stroll there. Esc stops.
 - **Drag** to circle the hoops, and scroll or pinch to go nearer.
-- **W A S D** walk, **Q E** turn, and **R F** look up and down. The arrow keys walk and turn too. With the focus on the picture, **Enter** glides into the view straight ahead.
+- **W A S D** walk, **Q E** turn, and **R F** look up and down. The arrow keys walk and turn too.
+- With the focus on the picture, **Enter** or **Space** does what a click at its middle does, once for each press: it glides, strolls or is refused. The keyboard's label names that line, and also shows when Tab brings the focus to the picture. Only while W or the up arrow is held does it name the level line that's being walked.
 - Each hoop has a **low** opening and a **high** one. The six buttons go through one at a time, so the whole game can be played without the picture.
-- The **notebook** keeps a route to each world that you've found, and a map. **Go** takes you to one by the shortest way on your map, and **Retrace my steps** makes your crossings in reverse.
+- The **notebook** keeps a map, and a card for each world that you've found, with a shortest route from home by passages that you've walked. **Go** takes you to one by the shortest way on your map, which from Home is the route on its card. **Retrace my steps** makes your crossings in reverse.
+- If your saved notebook can't be read, you get a new one, and the page says so until you dismiss that or make a crossing. The old text is kept in the browser, under `notebook.unread`.
 
 ## The rules that it keeps
 
