@@ -35,12 +35,12 @@ The proofs stop at the floats. Those measure a line's *passes*: which planes it 
 | No seams show in midair | The four crossings round a line where two openings meet end in the world where they began. A line that passes two planes at once ends in the same world in either order, unless it's inside the cut hoop and outside the cutting one | That the shorter axis of a cut hoop lies inside the cutting one, so that this can't happen. That those are the only places where a seam could be, and that worlds only meet along a rim in the picture |
 | Overlaps lead somewhere else again | One opening never leads to the world that you're in. Two different hoops lead where no single opening does, and all three lead where no two do | |
 | Order matters | Swapping two different hoops in a pair of crossings changes where it ends | |
-| The notebook tells the truth | Each route leads from home to its world, by passages on the map. Home and the world that you're in are listed, none is listed twice, and the map joins only listed worlds. A crossing adds just its own world and passage, and lengthens no route. Go has a way to every listed world, which keeps to the map and is as short as the map allows. Retrace's list ends at home, and a hint ends in an unvisited world. The round finishes when you're first home with all sixteen, and scores the crossings so far, which are at least sixteen. The page notes only crossings that a walk, a drag or a glide reported, and Start again waits for a yes | That every reported crossing is noted, and only once. That Retrace's list is your own crossings, in reverse. That a shorter route from home replaces a longer one when you walk it. That the search for Go's way ends, and saving |
+| The notebook tells the truth | Each card's route leads from home to its world by passages on the map, and no such way is shorter. From home, Go's way is that same route. Home and the world that you're in are listed, none is listed twice, and the map joins only listed worlds. A crossing adds just its own world and passage, and the cards keep their order. Go has a way to every listed world, which keeps to the map and is as short as the map allows. Retrace's list ends at home, and a hint ends in an unvisited world. The round finishes when you're first home with all sixteen, and scores the crossings so far, which are at least sixteen. The page notes only crossings that a walk, a drag or a glide reported, and Start again waits for a yes | That every reported crossing is noted, and only once. That Retrace's list is your own crossings, in reverse. That the search for the shortest ways ends, and saving |
 
 Two things are checked at run time:
 
 - **A glide's path,** each time that one is planned. The pilot proposes shapes, and takes one only if it starts at the eye and crosses just what was seen or asked for. The proofs about glides rest on that check, and don't say that a path is found. If none is, a click says so, and a route stops where it is.
-- **A saved notebook,** when it's read. One that breaks a notebook's claims gives way to a fresh one. That refuses false routes, missing worlds, stray passages and impossible counts. The whole walk isn't saved, so a careful forgery, such as a better score that's still possible, is read back.
+- **A saved notebook,** when it's read. One that breaks a notebook's claims gives way to a fresh one. That refuses false routes, missing worlds, stray passages and impossible counts. The whole walk isn't saved, so a careful forgery, such as a better score that's still possible, is read back. The cards' routes are worked out from the saved map, so they're the shortest whichever version of the page saved it.
 
 The plain painter in site/src/art/tracer.tests shares the page's shapes and colors, so it checks which world each thing belongs to, and not how it looks. It leaves out hills, suns, stars, glows, reflections, a few oddly shaped plants and the edges of things, and it sees the weather standing still.
 

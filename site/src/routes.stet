@@ -1,16 +1,16 @@
-// The notebook's list of the worlds that have been visited, each with its route from home.
+// The notebook's list of the worlds that have been visited, each with a shortest route from home.
 import ./journey
 import ./names { name_of }
 import ./postcard { Postcard }
 import ./chips { Chips }
-import ./rules/notebook { Entry, world_count }
+import ./rules/notebook { Card, world_count }
 import ./wanderer
 
 pub view Routes() {
   live missing = world_count - journey.book.entries.size
 
   <ol class="entries">
-    for entry in journey.book.entries key entry.world { <EntryRow entry={entry}/> }
+    for card in journey.book.cards() key card.world { <CardRow card={card}/> }
   </ol>
   if @missing > 0 {
     <p class="missing">
@@ -19,20 +19,20 @@ pub view Routes() {
   }
 }
 
-view EntryRow(entry: Entry) {
-  live is_here = entry.world == journey.here
+view CardRow(card: Card) {
+  live is_here = card.world == journey.here
 
   <li class.here={@is_here}>
-    <Postcard world={entry.world}/>
+    <Postcard world={card.world}/>
     <div>
-      <h3>{name_of(entry.world)}</h3>
-      <Chips openings={entry.route}/>
+      <h3>{name_of(card.world)}</h3>
+      <Chips openings={card.route}/>
     </div>
     <button
       class="small"
-      aria-label="Go to {name_of(entry.world)}"
+      aria-label="Go to {name_of(card.world)}"
       disabled={@is_here}
-      on.click={wanderer.go_to(entry.world)}
+      on.click={wanderer.go_to(card.world)}
     >
       if @is_here { "Here" } else { "Go" }
     </button>

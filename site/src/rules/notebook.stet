@@ -13,8 +13,12 @@ fn Passage.is_way_out(self, world: World, opening: Opening) -> Bool {
   @opening == opening and (@from == world or @from == world.through(opening))
 }
 
-pub data Entry { world: World, route: List<Opening> }
+// `route` is the trail that found the world, which shows that the map joins it to home. A later
+// passage may give a shorter one, so what the wanderer reads is a Card.
+pub type Entry { pub readonly world: World, route: List<Opening> }
 pub Entry is Json
+
+pub data Card { world: World, route: List<Opening> }
 
 pub type Notebook {
   // The crossings since the wanderer last left home, less any that were stepped straight back.
@@ -132,17 +136,6 @@ proof fn sixteen_entries_are_every_world(entries: [Entry]) {
   }
 }
 
-fn Notebook.route_to(self, world: World) -> List<Opening>? {
-  claim (result is none) == not @has_visited(world)
-  claim if result is some(route) { end_of(:home, route) == world }
-
-  route_in(@entries, world)
-}
-
-fn route_in(entries: [Entry], world: World) -> List<Opening>? {
-  entries.first_where(it => it.world == world)?.route
-}
-
 pub fn Notebook.cross(edit self, opening: Opening) {
   claim @here() == (old @here()).through(opening)
   claim every world: World {
@@ -182,10 +175,7 @@ pub fn Notebook.cross(edit self, opening: Opening) {
   @trail = extended(@trail, opening)
   prove keeps_to(@passages, :home, @trail)
 
-  // A crossing teaches a route to the world ahead, and perhaps a shorter one to the world behind.
-  offer(edit @entries, Entry { world: to, route: @trail }, @passages)
-  offer_beyond(edit @entries, from, opening, @passages)
-  offer_beyond(edit @entries, to, opening, @passages)
+  if not lists(@entries, to) { @entries.push(Entry { world: to, route: @trail }) }
 
   proof sixteen_entries_are_every_world(@entries)
   if @finished_in is none and to == :home and @entries.size == world_count {
@@ -200,47 +190,9 @@ fn extended(trail: [Opening], opening: Opening) -> List<Opening> {
   if trail.last() == opening { trail[..trail.size - 1] } else { trail + [opening] }
 }
 
-spec fn are_true(entries: [Entry], passages: [Passage]) -> Bool {
-  are_distinct(entries) and every it in entries {
-    end_of(:home, it.route) == it.world and keeps_to(passages, :home, it.route)
-  }
-}
-
-// No world loses its place in the list, and no route gets longer.
+// No world loses its place in the list.
 spec fn keeps_worlds(before: [Entry], after: [Entry]) -> Bool {
-  before.size <= after.size and every at, it in before {
-    after[at].world == it.world and after[at].route.size <= it.route.size
-  }
-}
-
-// Offers a world's route and one more crossing, as a route to where that leads.
-fn offer_beyond(edit entries: List<Entry>, near: World, opening: Opening, passages: [Passage]) {
-  proved require are_true(entries, passages) and maps(passages, near, opening)
-  proved require lists(entries, near.through(opening))
-  claim are_true(entries, passages) and keeps_worlds(old entries, entries)
-  claim entries.size == old entries.size
-  claim every world: World { lists(entries, world) == lists(old entries, world) }
-
-  route = route_in(entries, near) else return
-  offer(edit entries, Entry { world: near.through(opening), route: route + [opening] }, passages)
-}
-
-// Writes a route down, unless the notebook has one as short.
-fn offer(edit entries: List<Entry>, take entry: Entry, passages: [Passage]) {
-  proved require are_true(entries, passages)
-  proved require end_of(:home, entry.route) == entry.world
-    and keeps_to(passages, :home, entry.route)
-  claim are_true(entries, passages) and keeps_worlds(old entries, entries)
-  claim entries.size == old entries.size + if lists(old entries, entry.world) { 0 } else { 1 }
-  claim every world: World {
-    lists(entries, world) == (world == entry.world or lists(old entries, world))
-  }
-
-  if entries.find_where(it => it.world == entry.world) is some(at) {
-    if entry.route.size < entries[at].route.size { entries[at] = entry }
-  } else {
-    entries.push(entry)
-  }
+  before.size <= after.size and every at, it in before { after[at].world == it.world }
 }
 
 pub fn Notebook.way_back(self) -> List<Opening> {
@@ -266,12 +218,12 @@ pub fn Notebook.way_to(self, goal: World) -> List<Opening>? {
     }
   }
 
-  out = try @route_to(goal)
+  entry = try @entries.first_where(it => it.world == goal)
   ways = shortest_ways(@passages, @here())
 
   // The trail joins this world to home, and the goal's route joins home to the goal.
   proof no_route_beats_settled_ways(ways, @passages, :home, @trail)
-  proof no_route_beats_settled_ways(ways, @passages, :home, out)
+  proof no_route_beats_settled_ways(ways, @passages, :home, entry.route)
   prove every other: List<Opening> {
     if leads_by_map(@passages, @here(), other, goal) {
       ways.get(goal) is some(way) and way.size <= other.size
@@ -281,6 +233,41 @@ pub fn Notebook.way_to(self, goal: World) -> List<Opening>? {
   }
 
   ways.get(goal)
+}
+
+// The visited worlds in the order that they were found, each with a shortest route from home.
+pub fn Notebook.cards(self) -> List<Card> {
+  claim result.size == @entries.size
+  claim every at, card in result {
+    card.world == @entries[at].world and leads_by_map(@passages, :home, card.route, card.world)
+  }
+
+  // No walked way from home to a world is shorter than the route on its card.
+  claim every card in result {
+    every other: List<Opening> {
+      if leads_by_map(@passages, :home, other, card.world) { card.route.size <= other.size }
+    }
+  }
+
+  // Where several tie, Go from home still makes just the crossings on the card.
+  claim if @here() == :home {
+    every card in result { @way_to(card.world) == card.route }
+  }
+
+  ways = shortest_ways(@passages, :home)
+  prove every entry in @entries { ways.has(entry.world) } by {
+    no_route_beats_settled_ways(ways, @passages, :home, entry.route)
+  }
+
+  prove every other: List<Opening> {
+    if keeps_to(@passages, :home, other) {
+      ways.get(end_of(:home, other)) is some(way) and way.size <= other.size
+    }
+  } by {
+    no_route_beats_settled_ways(ways, @passages, :home, other)
+  }
+
+  @entries.map(entry => Card { world: entry.world, route: ways[entry.world] })
 }
 
 // The best way that's known to each world, from one start.

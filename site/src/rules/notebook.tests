@@ -6,6 +6,10 @@ fn after(route: [Opening]) -> Notebook {
   notebook
 }
 
+fn Notebook.route_to(self, world: World) -> List<Opening>? {
+  @cards().first_where(it => it.world == world)?.route
+}
+
 test "stepping straight back shortens the trail, but still counts" {
   notebook = after([low(:gold), high(:ruby), high(:ruby)])
   expect notebook.trail == [low(:gold)]
@@ -25,6 +29,12 @@ test "a new world's route builds on the best one known, and not on a long trail"
   notebook = after([low(:gold), low(:ruby), low(:azure), high(:ruby), low(:azure), high(:azure)])
   expect notebook.trail.size == 6
   expect notebook.route_to(:crystal) == some([low(:gold), high(:azure)])
+}
+
+test "a passage that closes a loop shortens the routes all along its far side" {
+  round = perfect_round()
+  expect after(round[..15]).cards().map(it => it.route.size) == List.filled_by(16, i => i)
+  expect after(round).cards().map(it => it.route.size) == List.filled_by(16, i => min(i, 16 - i))
 }
 
 test "the way between two worlds turns at the fork" {

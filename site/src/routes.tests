@@ -1,0 +1,56 @@
+import test_tabs { BrowserTab, css }
+import ./visitor { arrive_in_a_hurry, cross, here, settle, tally }
+
+with test_tabs
+
+const perfect_lap: [Str; 4] = ["low Gold", "low Ruby", "low Gold", "low Azure"]
+
+// A perfect round, as it was saved by the page that gave Crystal a route of fourteen crossings.
+const long_routes: Str = embed "long_routes.json"
+
+fn route_on(tab: BrowserTab, name: Str) -> List<Text> {
+  at = tab.texts(css(".entries h3")).find(name) else panic("{name} has no card")
+  tab.texts(css(".entries li:nth-child({at + 1}) .crossing"))
+}
+
+test "a loop gives each card the shorter way round, and Go from Home makes just those crossings" {
+  set_time_limit(120s)
+  tab = arrive_in_a_hurry()
+  for _ in 0..4 { cross(tab, ["low Gold", "low Ruby"]) }
+  expect here(tab) == "Home"
+  expect route_on(tab, "Sunflowers") == ["low Ruby", "low Gold"]
+  expect route_on(tab, "The Dunes") == ["low Ruby", "low Gold", "low Ruby"]
+
+  // The two ways round tie here.
+  route = route_on(tab, "The Sketch")
+  expect route.size == 4
+  tab.click("Go to The Sketch")
+  settle(tab)
+  expect here(tab) == "The Sketch" and tally(tab) == "8 of 16 gardens, 12 crossings"
+  expect tab.texts(css("#behind .crossing")) == route
+}
+
+test "a perfect round has short routes, even if it was saved with long ones" {
+  set_time_limit(120s)
+  tab = arrive_in_a_hurry()
+  if each(false, true) {
+    tab.store(:local, "notebook", long_routes)
+    tab.reload()
+  } else {
+    for _ in 0..4 { cross(tab, perfect_lap) }
+    tab.click("Keep wandering")
+  }
+
+  expect tally(tab) == "16 of 16 gardens, 16 crossings"
+  expect tab.is_visible("You made the whole round in 16 crossings.")
+  expect route_on(tab, "Crystal") == ["low Azure", "low Gold"]
+  expect route_on(tab, "The Moon").size == 3 and route_on(tab, "The Sketch").size == 8
+
+  // The cards are in the order that the round found them.
+  for at in 0..16 {
+    expect tab.count(css(".entries li:nth-child({at + 1}) .crossing")) == min(at, 16 - at)
+  }
+
+  tab.click("Map")
+  expect tab.count(css(".atlas path")) == 16
+}
