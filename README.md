@@ -27,7 +27,7 @@ The proofs stop at the floats. Those measure a line's *passes*: which planes it 
 
 | Rule | Proved | Only tested |
 |-|-|-|
-| The world that you see is the one that you reach | Steps that find the same passes as one look cross the same openings, and no step misses a plane or counts it twice. After a click that's accepted, the crossings ahead are just those on its line of sight. However its frames fall, a glide takes its crossings from the front of those, and has made them all when it lands | That steps do find the same passes, and that a walk reports all of its steps. That a glide lands, and makes each crossing as the eye goes through. Which line a pixel, the label or a click stands for. The real canvas's sky, ground, plants and weather, against a plain painter: all sixteen worlds from one place among the hoops, four views from outside them and two from the air |
+| The world that you see is the one that you reach | Steps that find the same passes as one look cross the same openings, and no step misses a plane or counts it twice. After a click that's accepted, the crossings ahead are just those on its line of sight. However its frames fall, a glide takes its crossings from the front of those, and has made them all when it lands | That steps do find the same passes, and that a walk reports all of its steps. That a glide lands, and makes each crossing as the eye goes through. Which line a pixel, the label or a click stands for, and that Enter and Space stand for a click at the middle. The real canvas's sky, ground, plants and weather, against a plain painter: all sixteen worlds from one place among the hoops, four views from outside them and two from the air |
 | A walker is stopped just where a rim is drawn (see below) | Nothing | 360 walks from round the ring path and generated ones from anywhere, against a slow measure of the rims, and four on the real canvas |
 | Reversing your crossings leads back | For any list of crossings, from any world. A line that's walked backward reverses its crossings, if it finds its passes in reverse | That it does find them in reverse |
 | Stop, Go and Retrace do as they say, even in the middle of a glide | If a way down is found, Stop leaves no crossing ahead. What's ahead after Go or Retrace leads where that route does. A route is only given up if no path is found through its next opening | That one is always found. The buttons and keys, and that walking waits until a route is over |
@@ -50,6 +50,7 @@ The plain painter in site/src/art/tracer.tests shares the page's shapes and colo
 - The high openings can't be reached on foot, so a click carries you along the line of sight through the air. A line that grazes a rim is nudged to one through the same openings, and a glide that can't get clear brushes through the rim. Every world can also be reached on foot.
 - A walker is stopped just when their eye would go into a rim as it's drawn, which is a tube 48 cm thick. They halt within 5 cm of it, since sliding round it would change their line. A line that clears every rim is never stopped, and one that goes more than 2 mm into a rim always is. Plants stop nobody, and the garden's edge, 30 m out, turns a walker aside.
 - A stroll crosses nothing, and keeps 70 cm from the rims. It stops short where it has to, and is refused if it can't go a tenth of the way.
+- The label follows the mouse or the keyboard, whichever was used last. The keyboard's goes when the focus leaves the picture. While W is held its tip is on the horizon, so it's out of sight if R has tipped that out of the picture.
 - Esc or Stop comes down on the ring path, in the world that the glide has got to.
 - An opening shows its own world's weather all the way from the eye, so snow doesn't fall in front of a view where it isn't snowing.
 - A world counts as visited even if you only pass through it between two openings. Every crossing counts toward the score, including those of Go and Retrace.

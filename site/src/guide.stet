@@ -15,6 +15,8 @@ pub view Guide() {
     <dd>"Turn"</dd>
     <dt><kbd>"R"</kbd><kbd>"F"</kbd></dt>
     <dd>"Look up or down"</dd>
+    <dt><kbd>"Enter"</kbd> " or " <kbd>"Space"</kbd></dt>
+    <dd>"With the focus on the picture, go to what's in its middle"</dd>
     <dt><kbd>"Esc"</kbd></dt>
     <dd>"Stop a glide"</dd>
   </dl>

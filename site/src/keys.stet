@@ -42,8 +42,10 @@ pub fn release_all() { @held = Set() }
 pub fn axis(positive: Move, negative: Move) -> F64 { strength(positive) - strength(negative) }
 
 fn strength(move: Move) -> F64 {
-  if @held.any(code => move_of(code) == move) { 1.0 } else { 0.0 }
+  if is_held(move) { 1.0 } else { 0.0 }
 }
+
+pub fn is_held(move: Move) -> Bool { @held.any(code => move_of(code) == move) }
 
 // A key that's let go in another window is never reported.
 task release_on_blur {

@@ -16,7 +16,7 @@ import ./wanderer
 const longest_frame_ms = 250.0
 
 // The line of sight that the label describes.
-type Aim = nowhere | ahead | pointer(x: F64, y: F64)
+type Aim = nowhere | keyboard | pointer(x: F64, y: F64)
 
 var pointers = gestures.Pointers()
 var was_tap = false
@@ -26,11 +26,13 @@ var size = (1.0, 1.0)
 // This camera measures in the page's pixels, as the pointer does, and not in the canvas's.
 live lens = Camera(wanderer.pose, @size.0, @size.1)
 
-live straight_ahead = (@lens.width / 2.0, @lens.horizon)
+live middle = (@lens.width / 2.0, @lens.height / 2.0)
 
 live aimed_at: (F64, F64)? = match @aim {
   :nowhere => none
-  :ahead => @straight_ahead
+  // Walking keeps level, wherever the wanderer is looking.
+  :keyboard if keys.is_held(:forward) => (@middle.0, @lens.horizon)
+  :keyboard => @middle
   :pointer(x, y) => (x, y)
 }
 
@@ -56,7 +58,7 @@ fn animate(canvas: HTMLCanvasElement) {
     now = await Window.next_frame()
     seconds = min(now - last_frame, longest_frame_ms) / 1000.0
     wanderer.advance(seconds, if reduced_motion.matches { :cut } else { :smooth })
-    if keys.is_any_held { @aim = :ahead }
+    if keys.is_any_held { @aim = :keyboard }
     quality.record_frame(now - last_frame)
     last_frame = now
   }
@@ -95,7 +97,14 @@ fn click(event: PointerEvent) {
 }
 
 fn press(event: KeyEvent) {
-  if not event.repeat { travel(@straight_ahead) }
+  if event.repeat { return }
+  @aim = :keyboard
+  travel(@middle)
+}
+
+// A click or a tap brings the focus too, but then the keyboard isn't aiming.
+fn take_focus() {
+  if document.query_selector("#garden:focus-visible") is not none { @aim = :keyboard }
 }
 
 fn travel(pixel: (F64, F64)) {
@@ -115,7 +124,7 @@ pub view Stage() {
     class.inviting={not @in_sight.is_empty()}
     role="button"
     tabindex="0"
-    aria-label="Three linked hoops, seen from {name_of(journey.here)}. Enter goes into the view ahead."
+    aria-label="Three linked hoops, seen from {name_of(journey.here)}. Enter or Space goes to what's in the middle."
     on.mount={await animate(element)}
     on.pointerdown={@pointers.press(event)}
     on.pointermove={move_pointer(event)}
@@ -124,6 +133,8 @@ pub view Stage() {
     on.pointerleave={@aim = :nowhere}
     on.pointercancel={@pointers.cancel(event)}
     on.contextmenu={open_menu(event)}
+    on.focus={take_focus()}
+    on.blur={if @aim == :keyboard { @aim = :nowhere }}
     on.keydown.enter={press(event)}
     on.keydown.space.prevent={press(event)}
     on.wheel={turn_wheel(event)}

@@ -29,12 +29,68 @@ test "looking back from another world, the label names home and the reversed rou
   expect tab.texts(css(".sight")) == ["Home high Gold high Ruby high Azure"]
 }
 
-test "while walking, the label says what's straight ahead" {
+// Whether the label's tip is at this place, which is measured as for `point`.
+fn is_tip_at(tab: BrowserTab, x: F64, y: F64) -> Bool {
+  (left, top) = pixel(tab, x, y)
+  label = tab.bounding_box(css(".sight"))
+  (label.x + label.width / 2.0 - left).abs() < 1.0
+    and (label.y + label.height + 12.0 - top).abs() < 1.0
+}
+
+test "while walking forward, the label names the level line, and the walk gets there" {
+  key = each("w", "up")
   tab = arrive()
-  hold(tab, "w", 500ms)
-  expect tab.texts(css(".sight strong")) == ["Toadstools"]
-  hold(tab, "w", 5s)
+  tab.key_down(key)
+  wait(500ms)
+  expect tab.texts(css(".sight")) == ["Toadstools not yet visited low Gold low Azure"]
+  expect is_tip_at(tab, 0.0, 0.205)
+  wait(5s)
   expect here(tab) == "Toadstools" and not tab.is_visible(css(".sight"))
+}
+
+test "with any other key, and once W is let go, the label names the middle of the picture" {
+  set_time_limit(120s)
+  tab = arrive_in_a_hurry()
+
+  // From this near, a frame's turn still leaves a view at the middle.
+  wheel(tab, 12)
+  for key in ["w", "s", "up", "down", "a", "d", "q", "e", "r", "f"] {
+    tab.key_down(key)
+    wait(250ms)
+    expect is_tip_at(tab, 0.0, 0.0) == (key is not "w" | "up")
+    tab.key_up(key)
+    expect is_tip_at(tab, 0.0, 0.0)
+    label = tab.texts(css(".sight"))
+    point(tab, 0.0, 0.0)
+    expect tab.texts(css(".sight")) == label
+  }
+}
+
+test "Tab shows the label at the middle of the picture, for as long as the focus is there" {
+  tab = arrive_in_a_hurry()
+  point(tab, -0.275, 0.22)
+  for (onto, away) in [("tab", "tab"), ("shift+tab", "tab")] {
+    tab.press(onto)
+    expect tab.texts(css(".sight")) == ["The Moon not yet visited high Azure high Ruby high Gold"]
+    expect tab.is_focused(garden()) and is_tip_at(tab, 0.0, 0.0)
+    tab.press(away)
+    expect not tab.is_visible(css(".sight"))
+  }
+}
+
+test "the focus that comes with a press leaves the label at the mouse, and gives a finger none" {
+  tab = arrive_in_a_hurry()
+  if each(true, false) {
+    point(tab, -0.275, 0.22)
+    tab.pointer_down()
+    expect tab.texts(css(".sight strong")) == ["Snowfall"]
+  } else {
+    tab.finger_down(garden(), 450.0, 20.0)
+    tab.finger_up()
+    expect not tab.is_visible(css(".sight"))
+  }
+
+  expect tab.is_focused(garden())
 }
 
 test "the label of a view at the picture's right edge isn't cut off" {
@@ -144,37 +200,84 @@ test "the sky that's painted in an opening is the one overhead after going there
   expect open_sky_has(tab, seen, y)
 }
 
-test "Enter goes into the view straight ahead" {
+test "Enter or Space goes into the view at the middle of the picture" {
   tab = arrive_in_a_hurry()
-  tab.press_in(garden(), "enter")
+  tab.press("tab")
+  tab.press(each("enter", "space"))
   settle(tab)
-  expect here(tab) == "Toadstools"
+  expect here(tab) == "The Moon" and tally(tab) == "4 of 16 gardens, 3 crossings"
 }
 
-test "Space goes into the view straight ahead" {
+test "Enter goes to the middle while the mouse rests on the sky, and the label goes there too" {
   tab = arrive_in_a_hurry()
-  tab.press_in(garden(), "space")
-  settle(tab)
-  expect here(tab) == "Toadstools"
-}
-
-test "Enter goes straight ahead while the mouse rests on the sky" {
-  tab = arrive_in_a_hurry()
+  tab.press("tab")
   point(tab, 0.45, -0.3)
-  tab.press_in(garden(), "enter")
+  tab.press("enter")
   settle(tab)
-  expect here(tab) == "Toadstools"
+  expect here(tab) == "The Moon" and is_tip_at(tab, 0.0, 0.0)
 }
 
-test "holding Enter down goes into one view, and not on into the next" {
+test "holding Enter or Space down goes into one view, and not on into the next" {
+  key = each("enter", "space")
   tab = arrive_in_a_hurry()
   tab.focus(garden())
-  tab.key_down("enter")
+  tab.key_down(key)
   settle(tab)
-  tab.key_repeat("enter")
+  tab.key_repeat(key)
   settle(tab)
-  tab.key_up("enter")
-  expect tally(tab) == "3 of 16 gardens, 2 crossings"
+  tab.key_up(key)
+  settle(tab)
+  expect here(tab) == "The Moon" and tally(tab) == "4 of 16 gardens, 3 crossings"
+}
+
+test "looking as far up as it goes, there's no label, and Enter is refused" {
+  tab = arrive_in_a_hurry()
+  tab.press("tab")
+  hold(tab, "r", 2s)
+  expect not tab.is_visible(css(".sight"))
+  tab.press("enter")
+  expect tab.has_text(css(".toast"), "There's no way there")
+  wait(2s)
+  expect here(tab) == "Home" and tally(tab) == "1 of 16 gardens, 0 crossings"
+}
+
+// The first opening on the level line is 19 m from the start.
+test "looking as far down as it goes, Enter strolls seven meters ahead" {
+  tab = arrive_in_a_hurry()
+  tab.press("tab")
+  hold(tab, "f", 2s)
+  tab.press("enter")
+  wait(2s)
+  expect tally(tab) == "1 of 16 gardens, 0 crossings" and not tab.is_visible(css(".toast"))
+
+  // These make 11.9 m, and then 12.1.
+  wheel(tab, 10)
+  tab.scroll_by(garden(), 0.0, -152.0)
+  expect here(tab) == "Home"
+  tab.scroll_by(garden(), 0.0, -16.0)
+  expect here(tab) == "Overgrown"
+}
+
+// Holds each key for a frame, and sets off. Returns what the page shows then, and some of the
+// ground that's painted afterward.
+fn outcome(tab: BrowserTab, moves: Str, set_off: fn()) -> (Text, List<TestColor>) {
+  tab.store(:local, "notebook", none)
+  tab.reload()
+  wait(500ms)
+  tab.press("tab")
+  for key in moves.words() { hold(tab, key, 250ms) }
+  set_off()
+  screen = tab.screen()
+  wait(1s)
+  (screen, List.filled_by(5, i => tab.color_at(garden(), 30.0 + 100.0 * F64(i), 400.0)))
+}
+
+test "wherever the keys have led, Enter and Space do what a click at the middle does" {
+  set_time_limit(120s)
+  moves = each("r", "f", "w w a", "d d r", "q", "e f f", "w w w w w w w w w w w r r")
+  tab = arrive_in_a_hurry()
+  clicked = outcome(tab, moves, () => click_at(tab, 0.0, 0.0))
+  for key in ["enter", "space"] { expect outcome(tab, moves, () => tab.press(key)) == clicked }
 }
 
 test "Enter makes the same crossings whether the mouse is on the sky, the ground or a view" {
@@ -183,13 +286,13 @@ test "Enter makes the same crossings whether the mouse is on the sky, the ground
   tab = arrive_in_a_hurry()
   point(tab, x, y)
   tab.press_in(garden(), "enter")
-  expect tab.texts(css("#ahead")) == ["Ahead low Gold low Azure"]
+  expect tab.texts(css("#ahead")) == ["Ahead high Azure high Ruby high Gold"]
 }
 
 test "on any control that sets off, a held Enter counts as one press" {
   set_time_limit(120s)
   (control, count) =
-    each((garden(), 2), ("Go through high Ruby", 1), ("Go to Home", 2), ("Retrace my steps", 2))
+    each((garden(), 3), ("Go through high Ruby", 1), ("Go to Home", 3), ("Retrace my steps", 3))
   tab = arrive_in_a_hurry()
   tab.press_in(garden(), "enter")
   settle(tab)
@@ -200,7 +303,7 @@ test "on any control that sets off, a held Enter counts as one press" {
     tab.key_repeat("enter")
   }
 
-  expect tab.texts(css(".tally span")) == ["{2 + count} crossings"]
+  expect tab.texts(css(".tally span")) == ["{3 + count} crossings"]
   expect not tab.is_visible(css("#ahead"))
 }
 

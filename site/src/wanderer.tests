@@ -1,7 +1,7 @@
 import test_tabs { BrowserTab, becomes_true, css, wait }
 import ./visitor {
-  arrive, arrive_in_a_hurry, click_at, drag, garden, here, hold, pixel, point, put_in, settle,
-  tally, wheel,
+  arrive, arrive_in_a_hurry, click_at, drag, garden, here, pixel, point, put_in, settle, tally,
+  wheel,
 }
 
 with test_tabs
@@ -110,8 +110,9 @@ test "a walker is stopped just when a rim is painted straight ahead" {
 
   expect (colors[0] == colors[1]) == is_blocked
 
-  hold(tab, "w", 250ms)
+  tab.key_down("w")
+  wait(250ms)
   seen = tab.texts(css(".sight strong")).join("")
-  hold(tab, "w", 3s)
+  wait(3s)
   expect seen != "Home" and here(tab) == if is_blocked { "Home" } else { seen }
 }
