@@ -1,5 +1,5 @@
 import test_tabs { css, role, wait }
-import ./visitor { arrive, arrive_in_a_hurry, blueness, cross, here, tally }
+import ./visitor { arrive, arrive_in_a_hurry, blueness, cross, garden, here, settle, tally }
 
 with test_tabs
 
@@ -26,6 +26,30 @@ test "the round ends at home, is celebrated once, and is remembered" {
   expect not tab.is_visible(role(:dialog))
   tab.reload()
   expect tab.is_visible("You made the whole round in {16 + detour} crossings.")
+}
+
+test "a key that's still held from the last glide doesn't close the welcome, but a new press does" {
+  set_time_limit(120s)
+  key = each("enter", "space")
+  tab = arrive_in_a_hurry()
+  for _ in 0..3 { cross(tab, lap) }
+
+  // This ends in Cloudtop, from which the view at the middle leads home.
+  cross(tab, lap[..3] + ["low Ruby", "low Gold"])
+  tab.reload()
+  wait(500ms)
+  tab.focus(garden())
+  tab.key_down(key)
+  settle(tab)
+  wait(500ms)
+  tab.key_repeat(key)
+  tab.key_up(key)
+  expect tab.is_visible(role(:dialog))
+
+  tab.key_down(key)
+  tab.key_repeat(key)
+  tab.key_up(key)
+  expect not tab.is_visible(role(:dialog))
 }
 
 test "a hint leads somewhere new" {
