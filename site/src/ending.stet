@@ -27,7 +27,13 @@ pub view Ending(crossing_count: Int) {
     </ol>
     <footer>
       <button on.click={start_again()}>"Start a new notebook"</button>
-      <button class="primary" autofocus on.click={journey.end_celebration()}>
+      // Space may still be held from the last glide, and its repeats would press this.
+      <button
+        class="primary"
+        autofocus
+        on.click={journey.end_celebration()}
+        on.keydown.space={if event.repeat { event.prevent_default() }}
+      >
         "Keep wandering"
       </button>
     </footer>
