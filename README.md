@@ -17,7 +17,7 @@ It's a web page that draws on a 2D canvas, written in Stet. Stet's pages are exp
 - With the focus on the picture, **Enter** or **Space** does what a click at its middle does, once for each press: it glides, strolls or is refused. The keyboard's label names that line, and also shows when Tab brings the focus to the picture. Only while W or the up arrow is held does it name the level line that's being walked.
 - Each hoop has a **low** opening and a **high** one. The six buttons go through one at a time, so the whole game can be played without the picture.
 - The **notebook** keeps a map, and a card for each world that you've found, with a shortest route from home by passages that you've walked. **Go** takes you to one by the shortest way on your map, which from Home is the route on its card. **Retrace my steps** makes your crossings in reverse.
-- If your saved notebook can't be read, you get a new one, and the page says so until you dismiss that or make a crossing. The old text is kept in the browser, under `notebook.unread`.
+- If your saved notebook can't be read, you get a new one, and the page says so until you dismiss that or make a crossing. The old text is kept in the browser, where the first crossing moves it to `notebook.unread`.
 
 ## The rules that it keeps
 
@@ -35,7 +35,7 @@ The proofs stop at the floats. Those measure a line's *passes*: which planes it 
 | No seams show in midair | The four crossings round a line where two openings meet end in the world where they began. A line that passes two planes at once ends in the same world in either order, unless it's inside the cut hoop and outside the cutting one | That the shorter axis of a cut hoop lies inside the cutting one, so that this can't happen. That those are the only places where a seam could be, and that worlds only meet along a rim in the picture |
 | Overlaps lead somewhere else again | One opening never leads to the world that you're in. Two different hoops lead where no single opening does, and all three lead where no two do | |
 | Order matters | Swapping two different hoops in a pair of crossings changes where it ends | |
-| The notebook tells the truth | Each card's route leads from home to its world by passages on the map, and no such way is shorter. From home, Go's way is that same route. Home and the world that you're in are listed, none is listed twice, and the map joins only listed worlds. A crossing adds just its own world and passage, and the cards keep their order. Go has a way to every listed world, which keeps to the map and is as short as the map allows. Retrace's list ends at home, and a hint ends in an unvisited world. The round finishes when you're first home with all sixteen, and scores the crossings so far, which are at least sixteen. The page notes only crossings that a walk, a drag or a glide reported, and Start again waits for a yes | That every reported crossing is noted, and only once. That Retrace's list is your own crossings, in reverse. That the search for the shortest ways ends, and saving |
+| The notebook tells the truth | Each card's route leads from home to its world by passages on the map, and no such way is shorter. From home, Go's way is that same route. Home and the world that you're in are listed, none is listed twice, and the map joins only listed worlds. A crossing adds just its own world and passage, and the cards keep their order. Go has a way to every listed world, which keeps to the map and is as short as the map allows. Retrace's list ends at home, and a hint ends in an unvisited world. The round finishes when you're first home with all sixteen, and scores the crossings so far, which are at least sixteen. The page notes only crossings that a walk, a drag or a glide reported, and Start again waits for a yes | That every reported crossing is noted, and only once. That Retrace's list is your own crossings, in reverse. That the search for the shortest ways ends. Saving, and the message about a notebook that can't be read |
 
 Two things are checked at run time:
 
@@ -56,6 +56,7 @@ The plain painter in site/src/art/tracer.tests shares the page's shapes and colo
 - A world counts as visited even if you only pass through it between two openings. Every crossing counts toward the score, including those of Go and Retrace.
 - Stepping straight back rubs out the trail's last crossing, and coming home clears it.
 - The notebook and the world that you're in are saved in the browser, and shared by its tabs. A reload puts you back on the path in that world.
+- Once the message about an unreadable notebook is dismissed, a reload doesn't repeat it. A tab that's already open keeps the notebook that it has, and says nothing.
 - If your device asks for reduced motion, the weather stands still and a glide becomes a cut.
 
 ## The code

@@ -1,5 +1,5 @@
-import test_tabs { TestColor, css, wait }
-import ./visitor { arrive, arrive_in_a_hurry, cross, garden, here, hold, pixel, tally }
+import test_tabs { BrowserTab, TestColor, css, wait }
+import ./visitor { arrive, arrive_in_a_hurry, cross, garden, here, hold, pixel, put_in, tally }
 
 with test_tabs
 
@@ -57,4 +57,84 @@ test "a saved trail that ends in a world with no entry gives a fresh notebook" {
   tab.store(:local, "notebook", saved.replace(`"trail":[{"hoop":"ruby"`, `"trail":[{"hoop":"gold"`))
   tab.reload()
   expect here(tab) == "Home" and tally(tab) == "1 of 16 gardens, 0 crossings"
+}
+
+const message = "Your saved notebook couldn't be read, so this is a new one."
+
+fn is_told(tab: BrowserTab) -> Bool { tab.is_visible(message) }
+
+fn spoil_notebook(tab: BrowserTab) {
+  tab.store(:local, "notebook", "oops")
+  tab.reload()
+  wait(500ms)
+}
+
+fn arrive_with_unreadable_notebook() -> BrowserTab {
+  tab = arrive_in_a_hurry()
+  cross(tab, ["low Gold"])
+  spoil_notebook(tab)
+  tab
+}
+
+test "the page says that a notebook couldn't be read, until the first crossing" {
+  tab = arrive_with_unreadable_notebook()
+  expect here(tab) == "Home" and tally(tab) == "1 of 16 gardens, 0 crossings"
+  wait(15s)
+  expect is_told(tab)
+  expect tab.has_text(css("[aria-live]", showing: message), message)
+
+  cross(tab, ["low Ruby"])
+  expect here(tab) == "Snowfall" and not is_told(tab)
+  tab.reload()
+  wait(500ms)
+  expect here(tab) == "Snowfall" and not is_told(tab)
+  expect tab.stored(:local, "notebook.unread") == "oops"
+}
+
+test "once the message is dismissed it stays away, and the old text is still kept" {
+  tab = arrive_with_unreadable_notebook()
+  tab.reload()
+  wait(500ms)
+  expect is_told(tab)
+  tab.click(each("OK", "Dismiss"))
+  wait(500ms)
+  expect not is_told(tab)
+  tab.reload()
+  wait(500ms)
+  expect not is_told(tab) and tab.stored(:local, "notebook") == "oops"
+  cross(tab, ["low Ruby"])
+  expect tab.stored(:local, "notebook.unread") == "oops"
+
+  // That was only for the one notebook.
+  spoil_notebook(tab)
+  expect is_told(tab)
+}
+
+test "dismissing the message doesn't stop a glide" {
+  tab = arrive_with_unreadable_notebook()
+  tab.press_in("Go through low Ruby", "enter")
+  tab.click("OK")
+  wait(2s)
+  expect here(tab) == "Snowfall"
+}
+
+test "a tab that still has its notebook doesn't call it a new one, whatever is saved meanwhile" {
+  tab = arrive_in_a_hurry()
+  put_in(tab, :snow)
+  tab.store(:local, "notebook", "oops")
+  wait(500ms)
+  expect here(tab) == "Snowfall" and not is_told(tab)
+}
+
+test "the message doesn't show on a first visit" { expect not is_told(arrive_in_a_hurry()) }
+
+test "a crossing ends the message even if it can't be saved, and Start again doesn't bring it back" {
+  tab = arrive_with_unreadable_notebook()
+  tab.set_storage_full(each(false, true))
+  cross(tab, ["low Ruby"])
+  expect here(tab) == "Snowfall" and not is_told(tab)
+  tab.click("Start again")
+  tab.click("Erase it")
+  wait(500ms)
+  expect here(tab) == "Home" and not is_told(tab)
 }
