@@ -29,10 +29,14 @@ fn points_after(pen: Point, command: u8, numbers: [F64]) -> List<Point>? {
     ('V', [y]) => [(pen.0, y)]
     ('Q' | 'C', _) =>
       shares.map(t => on_curve([pen] + numbers.chunks(2).list().map(it => (it[0], it[1])), t))
-    // The only arcs that it knows are the halves of an oval.
-    ('A', [_, tall, _, _, _, x, y]) if y == pen.1 => shares.map(t => {
-      (wide, angle) = ((x - pen.0) / 2.0, t * tau / 2.0)
-      (x - wide - wide * angle.cos(), y - tall.copysign(wide) * angle.sin())
+    // The only arcs that it knows are the halves of an oval. If rounding has left one's radius more
+    // than half of its width, it's a good deal flatter than a half.
+    ('A', [wide, tall, _, _, _, x, y]) if y == pen.1 => shares.map(t => {
+      half = (x - pen.0) / 2.0
+      scale = max(half.abs() / wide, 1.0).copysign(half)
+      end = min(half.abs() / wide, 1.0).asin()
+      angle = end * (2.0 * t - 1.0)
+      (x - half + scale * wide * angle.sin(), y - scale * tall * (angle.cos() - end.cos()))
     })
     else => none
   }

@@ -5,6 +5,7 @@ import ../rules/walking
 import ../rules/worlds { Opening, low }
 import ../visitor { arrive, arrive_in_a_hurry, drag, garden, put_in, wheel }
 import ./color { Color }
+import ./sky { has_stars, has_sun, landmarks }
 import ./tracer { Part, Tracer }
 import ./weather { has_weather }
 
@@ -24,14 +25,18 @@ fn is_close(shown: TestColor, color: Color) -> Bool {
 fn compare(tab: BrowserTab, pose: Pose, here: World) -> List<(World, Part)> {
   box = tab.bounding_box(garden())
   plain = Tracer(Camera(pose, box.width, box.height), here)
-  var counts = Map<(World, Part), Int>(), wrong = List<Text>()
-  for (x, y, is_fleck) in places_to_try(plain) {
+  var counts = Map<(World, Part), Int>(), compared = Set<(World, Part)>(), wrong = List<Text>()
+  for (x, y, sought) in places_to_try(plain) {
     rough = plain.behind_weather(x, y) else continue
-    count = counts.get((rough.world, if is_fleck { :weather } else { rough.part })) else 0
+    if sought == Part.star and rough.part != :sky { continue }
+    edit count = counts.get_or_insert((rough.world, sought else rough.part), 0)
     if count >= quota { continue }
     dot = plain.pixel(x, y) else continue
-    counts.get_or_insert((dot.world, dot.part), 0) += 1
-    shown = tab.color_at(garden(), x - 0.5, y - 0.5)
+
+    // A speck's middle may turn out not to cover a whole pixel.
+    if sought != Part.weather or dot.part == :weather { count += 1 }
+    compared.add((dot.world, dot.part))
+    shown = tab.color_at(garden(), x, y)
     if not is_close(shown, dot.color) {
       found = [shown.r, shown.g, shown.b].map(it => it.hex(2)).join("")
       wrong.push(
@@ -41,22 +46,32 @@ fn compare(tab: BrowserTab, pose: Pose, here: World) -> List<(World, Part)> {
   }
 
   expect wrong == []
-  counts.keys()
+  compared.keys()
 }
 
-// The middles of some pixels: those that have weather on them, and a grid in no order.
-fn places_to_try(plain: Tracer) -> List<(F64, F64, Bool)> {
-  var places = List<(F64, F64, Bool)>()
+// The middles of some pixels, in no order: a grid, and those where something small is sought. The
+// sun, the Earth and the stars are sought in every world, since they mustn't show in the wrong one.
+fn places_to_try(plain: Tracer) -> List<(F64, F64, Part?)> {
+  var places = List<(F64, F64, Part?)>()
   for world in World.all {
     for fleck in plain.flecks[Int(world)] {
       if plain.world_at(fleck.x, fleck.y) == world {
-        places.push((fleck.x.floor() + 0.5, fleck.y.floor() + 0.5, true))
+        places.push((fleck.x.floor() + 0.5, fleck.y.floor() + 0.5, Part.weather))
       }
     }
   }
 
+  for star in plain.stars {
+    (x, y) = (star.left.ceil() + 0.5, star.top.ceil() + 0.5)
+    if star.is_near(x, y, -0.5) { places.push((x, y, Part.star)) }
+  }
+
+  for (x, y) in landmarks(plain.camera) {
+    places.push((x.floor() + 0.5, y.floor() + 0.5, Part.earth))
+  }
+
   for x in 0..Int(plain.camera.width) by 10 {
-    for y in 0..Int(plain.camera.height) by 5 { places.push((F64(x) + 0.5, F64(y) + 0.5, false)) }
+    for y in 0..Int(plain.camera.height) by 5 { places.push((F64(x) + 0.5, F64(y) + 0.5, none)) }
   }
 
   var rng = random.new(0)
@@ -78,6 +93,36 @@ fn move(tab: BrowserTab, pixels: Int, meters: Int) -> Pose {
   wheel(tab, meters)
   look_closely(tab)
   pose
+}
+
+test "at the start, the middle of the picture has The Moon's Earth, stars and hills" {
+  set_time_limit(120s)
+  tab = arrive_in_a_hurry()
+  look_closely(tab)
+  wait(250ms)
+  compared = compare(tab, walking.start, :home)
+  for part in [Part.earth, :star, :hill] { expect compared.has((:moon, part)) }
+
+  // From that spot in The Moon, the hoops hide them. They don't move with the eye, though, so a
+  // walk to the far side of the hoops finds them in the same places.
+  pose = move(tab, 0, 32)
+  put_in(tab, :moon)
+  in_person = compare(tab, pose, :moon)
+  for part in [Part.earth, :star, :hill] { expect in_person.has((:moon, part)) }
+}
+
+// Embers' sun is red, and The Flood and The Moon have none.
+test "a view has its own sun or none, and the Earth only if it's of The Moon" {
+  set_time_limit(120s)
+  tab = arrive_in_a_hurry()
+  pose = move(tab, 0, 10)
+  for here in [World.home, :embers, :flood, :moon] {
+    put_in(tab, here)
+    compared = compare(tab, pose, here)
+    beyond = here.through(low(:ruby))
+    expect compared.has((beyond, :sun)) == has_sun(beyond)
+    expect compared.any(it => it.1 == :earth) == (here == :home)
+  }
 }
 
 test "from outside the hoops, each opening shows its own world's ground, plants and weather" {
@@ -103,7 +148,8 @@ test "from among the hoops, each of the sixteen worlds shows as itself through a
     put_in(tab, here)
     compared = compare(tab, pose, here)
     beyond = here.through(low(:azure))
-    for part in [Part.sky, :ground, :plant] { expect compared.has((beyond, part)) }
+    for part in [Part.sky, :hill, :ground, :plant] { expect compared.has((beyond, part)) }
+    expect compared.has((beyond, :star)) == has_stars(beyond)
     expect compared.has((beyond, :weather)) == has_weather(beyond)
   }
 }

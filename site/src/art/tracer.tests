@@ -4,6 +4,7 @@
 // `is_before_hoops`.
 import ../rules/camera { Camera }
 import ../rules/hoops
+import ../rules/panes { Rect }
 import ../rules/worlds { World }
 import ./color { Color, mix }
 import ./cutout
@@ -13,11 +14,11 @@ import ./layout { Role, variant_count }
 import ./palettes { palette_of }
 import ./plantings { species_of }
 import ./scenery { Sighting }
-import ./sky { air_along }
+import ./sky { backdrop_at, has_stars, star_squares }
 import ./weather { Fleck, flecks_of }
 
 // A plant that stands in front of an opening isn't of the world that shows round it.
-pub type Part = sky | ground | plant | plant_in_front | weather
+pub type Part = sky | hill | sun | earth | star | ground | plant | plant_in_front | weather
 
 // `patch` tells apart the surfaces of one part.
 pub data Dot { world: World, part: Part, patch: (Int, Int), color: Color }
@@ -30,6 +31,7 @@ pub type Tracer {
   pub readonly camera: Camera,
   here: World,
   props: List<Sighting>,
+  pub readonly stars: List<Rect>,
   // These two are by world.
   figures: List<List<Figure>>,
   pub readonly flecks: List<List<Fleck>>,
@@ -42,7 +44,8 @@ pub fn Tracer.new(camera: Camera, here: World) -> Tracer {
     )
   )
   props = scenery.sightings(camera, 0.0).reversed()
-  Tracer { camera, here, props, figures, flecks: World.all.map(world => flecks_of(camera, world)) }
+  flecks = World.all.map(world => flecks_of(camera, world))
+  Tracer { camera, here, props, stars: star_squares(camera), figures, flecks }
 }
 
 fn figure_of(world: World, role: Role, variant: Int) -> Figure {
@@ -62,8 +65,8 @@ fn figure_of(world: World, role: Role, variant: Int) -> Figure {
   Figure { size: species.size, extent: sketch.extent, leaves }
 }
 
-// What's at a point of the picture, leaving out the rims and the weather. It's none where that's
-// something that this doesn't paint, such as a hill, a glow or a reflection.
+// What's at a point of the picture, leaving out the rims, the stars and the weather. It's none where
+// that's something that this doesn't paint, such as a lamp's glow or a reflection.
 pub fn Tracer.behind_weather(self, x: F64, y: F64) -> Dot? {
   (eye, ray) = (@camera.eye, @camera.ray(x, y))
   var is_mirrored = false
@@ -84,7 +87,15 @@ pub fn Tracer.behind_weather(self, x: F64, y: F64) -> Dot? {
   if is_mirrored { return none }
   world = @world_at(x, y)
   if ray.z >= 0.0 {
-    return Dot { world, part: :sky, patch: (0, 0), color: try air_along(ray, world) }
+    backdrop = try backdrop_at(@camera, x, y, world)
+    part: Part = match backdrop.feature {
+      :air => :sky
+      :sun => :sun
+      :earth => :earth
+      :hill => :hill
+    }
+
+    return Dot { world, part, patch: (backdrop.patch, 0), color: backdrop.color }
   }
 
   (surface, color) = ground_along(eye, ray, palette_of(world))
@@ -115,14 +126,24 @@ pub fn Tracer.world_at(self, x: F64, y: F64) -> World {
 pub fn Tracer.pixel(self, x: F64, y: F64) -> Dot? {
   if @is_near_rim(x, y) { return none }
   var dot = try @behind_weather(x, y)
-  for dx in [-1.6, -0.8, 0.0, 0.8, 1.6] {
-    for dy in [-1.6, -0.8, 0.0, 0.8, 1.6] {
-      near = try @behind_weather(x + dx, y + dy)
+
+  // In The Sketch an edge is wider, by its pencil line.
+  reach = if dot.world == :paper { 4 } else { 2 }
+  for across in -reach..=reach {
+    for down in -reach..=reach {
+      near = try @behind_weather(x + 0.8 * F64(across), y + 0.8 * F64(down))
       if (near.world, near.part, near.patch) != (dot.world, dot.part, dot.patch) { return none }
     }
   }
 
   world = @world_at(x, y)
+  touching = @stars.filter(it => it.is_near(x, y, 0.5))
+  if dot.part == :sky and has_stars(world) and not touching.is_empty() {
+    if touching.size > 1 or not touching[0].is_near(x, y, -0.5) { return none }
+    starlit = try backdrop_at(@camera, x, y, world, is_on_star: true)
+    dot = Dot { ..dot, part: :star, color: starlit.color }
+  }
+
   for fleck in @flecks[Int(world)] {
     if not Fleck { ..fleck, wide: fleck.wide + 1.0, tall: fleck.tall + 1.0 }.covers(x, y) {
       continue
