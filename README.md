@@ -27,7 +27,7 @@ The proofs stop at the floats. Those measure a line's *passes*: which planes it 
 
 | Rule | Proved | Only tested |
 |-|-|-|
-| The world that you see is the one that you reach | Steps that find the same passes as one look cross the same openings, and no step misses a plane or counts it twice. After a click that's accepted, the crossings ahead are just those on its line of sight. However its frames fall, a glide takes its crossings from the front of those, and has made them all when it lands | That steps do find the same passes, and that a walk reports all of its steps. That a glide lands, and makes each crossing as the eye goes through. Which line a pixel, the label or a click stands for, and that Enter and Space stand for a click at the middle. The real canvas's sky, hills, stars, ground, plants and weather, against a plain painter: all sixteen worlds from one place among the hoops, several views from outside them, which take in the sun and the Earth, and two from the air |
+| The world that you see is the one that you reach | Steps that find the same passes as one look cross the same openings, and no step misses a plane or counts it twice. After a click that's accepted, the crossings ahead are just those on its line of sight. However its frames fall, a glide takes its crossings from the front of those, and has made them all when it lands | That steps do find the same passes, and that a walk reports all of its steps. That a glide lands, and makes each crossing as the eye goes through. Which line a pixel, the label or a click stands for, and that Enter and Space stand for a click at the middle. The real canvas's sky, hills, stars, ground, plants and weather, against a plain painter: all sixteen worlds from one place among the hoops, several views from outside them, which take in the sun and the Earth, and two from the air. With motion on, each of the nine kinds of weather in a view, and the snow at the start a second apart |
 | A walker is stopped just where a rim is drawn (see below) | Nothing | 360 walks from round the ring path and generated ones from anywhere, against a slow measure of the rims, and four on the real canvas |
 | Reversing your crossings leads back | For any list of crossings, from any world. A line that's walked backward reverses its crossings, if it finds its passes in reverse | That it does find them in reverse |
 | Stop, Go and Retrace do as they say, even in the middle of a glide | If a way down is found, Stop leaves no crossing ahead. What's ahead after Go or Retrace leads where that route does. A route is only given up if no path is found through its next opening | That one is always found. The buttons and keys, and that walking waits until a route is over |
@@ -42,7 +42,7 @@ Two things are checked at run time:
 - **A glide's path,** each time that one is planned. The pilot proposes shapes, and takes one only if it starts at the eye and crosses just what was seen or asked for. The proofs about glides rest on that check, and don't say that a path is found. If none is, a click says so, and a route stops where it is.
 - **A saved notebook,** when it's read. One that breaks a notebook's claims gives way to a fresh one. That refuses false routes, missing worlds, stray passages and impossible counts. The whole walk isn't saved, so a careful forgery, such as a better score that's still possible, is read back. The cards' routes are worked out from the saved map, so they're the shortest whichever version of the page saved it.
 
-The plain painter in site/src/art/tracer.tests shares the page's shapes and colors, so it checks which world each thing belongs to, and not how it looks. It knows two patches of the Earth. It leaves out lamps' glows, reflections, a few oddly shaped plants and the edges of things, and it sees the weather standing still.
+The plain painter in site/src/art/tracer.tests shares the page's shapes and colors, so it checks which world each thing belongs to, and not how it looks. It knows two patches of the Earth. It leaves out lamps' glows, reflections, a few oddly shaped plants and the edges of things.
 
 ## Choices where the brief is silent
 

@@ -6,7 +6,7 @@ import ../rules/worlds { Opening, low }
 import ../visitor { arrive, arrive_in_a_hurry, drag, garden, put_in, wheel }
 import ./color { Color }
 import ./sky { has_stars, has_sun, landmarks }
-import ./tracer { Part, Tracer }
+import ./tracer { Dot, Part, Tracer }
 import ./weather { has_weather }
 
 with test_tabs
@@ -22,9 +22,10 @@ fn is_close(shown: TestColor, color: Color) -> Bool {
 }
 
 // Expects the canvas to agree with the tracer. Returns the parts of worlds that were compared.
-fn compare(tab: BrowserTab, pose: Pose, here: World) -> List<(World, Part)> {
+// `seconds` is how long the test has waited since the page opened, unless motion is reduced.
+fn compare(tab: BrowserTab, pose: Pose, here: World, seconds: F64 = 0.0) -> List<(World, Part)> {
   box = tab.bounding_box(garden())
-  plain = Tracer(Camera(pose, box.width, box.height), here)
+  plain = Tracer(Camera(pose, box.width, box.height), here, seconds)
   var counts = Map<(World, Part), Int>(), compared = Set<(World, Part)>(), wrong = List<Text>()
   for (x, y, sought) in places_to_try(plain) {
     rough = plain.behind_weather(x, y) else continue
@@ -151,6 +152,43 @@ test "from among the hoops, each of the sixteen worlds shows as itself through a
     for part in [Part.sky, :hill, :ground, :plant] { expect compared.has((beyond, part)) }
     expect compared.has((beyond, :star)) == has_stars(beyond)
     expect compared.has((beyond, :weather)) == has_weather(beyond)
+  }
+}
+
+// That view is small and mostly white. At these two moments a flake is in front of a dark bough.
+test "at the start, with motion on, the snow through low Ruby has moved a second later" {
+  set_time_limit(120s)
+  tab = arrive()
+  tab.set_frame_rate(30)
+  wait(4500ms)
+  look_closely(tab)
+  wait(500ms)
+  plain = Tracer(Camera(walking.start, 920.0, 800.0), :home, 5.5)
+  (x, y, _) = places_to_try(plain).first_where(
+    ((left, top, sought)) => sought == Part.weather
+      and plain.pixel(left, top) is some(Dot { world: :snow, part: :weather, .. })
+  ) else panic("a flake covers a pixel")
+
+  expect compare(tab, walking.start, :home, seconds: 5.5).has((:snow, :weather))
+  expect is_close(tab.color_at(garden(), x, y), 0xffffff)
+  wait(1s)
+  expect compare(tab, walking.start, :home, seconds: 6.5).has((:snow, :weather))
+  expect not is_close(tab.color_at(garden(), x, y), 0xffffff)
+}
+
+test "every kind of weather moves in a view as it does round the wanderer" {
+  set_time_limit(240s)
+  tab = arrive()
+  pose = move(tab, 140, 21)
+
+  // A frame then falls at the end of each wait.
+  tab.set_frame_rate(28)
+  var seconds = 0.5
+  for beyond in World.all.filter(has_weather) {
+    here = beyond.through(low(:azure))
+    put_in(tab, here)
+    seconds += 0.25
+    expect compare(tab, pose, here, seconds: seconds).has((beyond, :weather))
   }
 }
 

@@ -37,14 +37,14 @@ pub type Tracer {
   pub readonly flecks: List<List<Fleck>>,
 }
 
-pub fn Tracer.new(camera: Camera, here: World) -> Tracer {
+pub fn Tracer.new(camera: Camera, here: World, seconds: F64) -> Tracer {
   figures = World.all.map(
     world => Role.all.flat_map(
       role => List.filled_by(variant_count, variant => figure_of(world, role, variant))
     )
   )
-  props = scenery.sightings(camera, 0.0).reversed()
-  flecks = World.all.map(world => flecks_of(camera, world))
+  props = scenery.sightings(camera, seconds).reversed()
+  flecks = World.all.map(world => flecks_of(camera, world, seconds))
   Tracer { camera, here, props, stars: star_squares(camera), figures, flecks }
 }
 

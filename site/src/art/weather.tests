@@ -3,15 +3,16 @@ import ./color { Color }
 // A speck in the picture, with its radii in pixels.
 pub data Fleck { x: F64, y: F64, wide: F64, tall: F64, spin: F64, color: Color, opacity: F64 }
 
-// The specks that a camera would see all round it in this world, while the weather stands still.
-pub fn flecks_of(camera: Camera, world: World) -> List<Fleck> {
+// The specks that a camera would see all round it in this world, at this time.
+pub fn flecks_of(camera: Camera, world: World, seconds: F64) -> List<Fleck> {
   kind = weather_of(world) else return []
   rgba = "{kind.color}ff"[1..9].parse_digits(16) else panic("a color is in hex")
   specks[..kind.count].filter_map(speck => {
-    place = camera.eye.plus(wrapped(speck.minus(camera.eye)))
+    blown = speck.plus(Vec(kind.wind * seconds, 0.0, kind.rise * seconds))
+    place = camera.eye.plus(wrapped(blown.minus(camera.eye)))
     if place.z < 0.0 or camera.depth(place) < 2.0 { return none }
     spot = camera.project(place)
-    spin = if kind.flutters { speck.x * 9.0 } else { 0.0 }
+    spin = if kind.flutters { speck.x * 9.0 + seconds * 1.7 } else { 0.0 }
     some(Fleck {
       x: spot.x + 0.2 * spin.sin() * spot.scale,
       y: spot.y,
