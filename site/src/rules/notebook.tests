@@ -74,6 +74,20 @@ fn perfect_round() -> List<Opening> {
   List.filled_by(16, i => low([Hoop.gold, :ruby, :gold, :azure][i % 4]))
 }
 
+// How many crossings each world is from home, by these pairs of joined worlds.
+fn distances(walked: Set<(Int, Int)>) -> Map<Int, Int> {
+  var found = Map<Int, Int>()
+  found[Int(World.home)] = 0
+  for distance in 0..16 {
+    for (a, b) in walked {
+      if found.get(a) == distance and not found.has(b) { found[b] = distance + 1 }
+      if found.get(b) == distance and not found.has(a) { found[a] = distance + 1 }
+    }
+  }
+
+  found
+}
+
 test "the notebook agrees with a plain list of the crossings, and reads back after each" (
   before: List<Opening>,
   afterward: List<Opening>,
@@ -94,6 +108,8 @@ test "the notebook agrees with a plain list of the crossings, and reads back aft
     expect notebook.here() == to and notebook.finished_in == finished_in
     expect notebook.entries.map(it => it.world) == Set.of(stays).keys()
     expect notebook.passages.size == walked.size
+    shortest = distances(walked)
+    expect notebook.cards().all(card => card.route.size == shortest[Int(card.world)])
     expect json.try_decode<Notebook>(json.encode(notebook)) == notebook
   }
 }
