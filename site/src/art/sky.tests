@@ -7,7 +7,13 @@ pub data Backdrop { feature: Feature, patch: Int, color: Color }
 
 // What's beyond all the plants at a point above the horizon. It's none at the sun's edge, and on
 // most of the Earth.
-pub fn backdrop_at(camera: Camera, x: F64, y: F64, world: World, is_on_star: Bool = false) -> Backdrop? {
+pub fn backdrop_at(
+  camera: Camera,
+  x: F64,
+  y: F64,
+  world: World,
+  is_on_star: Bool = false,
+) -> Backdrop? {
   (ray, palette) = (camera.ray(x, y), palette_of(world))
   slope = ray.z / ray.radius()
   if ridges.find_last_where(it => slope < slope_of(it, ray.bearing()) * relief(world)) is some(at) {
@@ -41,8 +47,9 @@ pub fn backdrop_at(camera: Camera, x: F64, y: F64, world: World, is_on_star: Boo
 }
 
 // Some open sea and some land, in focal lengths from the Earth's middle.
-const earth_patches: [(Vec, Color); 2] =
-  [(Vec(-0.042, 0.028, 0.0), 0x3d86dc), (Vec(-0.025, -0.031, 0.0), 0x6fb565)]
+const earth_patches: [(Vec, Color); 2] = [
+  (Vec(-0.042, 0.028, 0.0), 0x3d86dc), (Vec(-0.025, -0.031, 0.0), 0x6fb565),
+]
 
 // How far a point of the picture is from where a direction shows, in focal lengths.
 fn offset_from(direction: Vec, camera: Camera, x: F64, y: F64) -> Vec? {

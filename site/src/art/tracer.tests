@@ -65,8 +65,8 @@ fn figure_of(world: World, role: Role, variant: Int) -> Figure {
   Figure { size: species.size, extent: sketch.extent, leaves }
 }
 
-// What's at a point of the picture, leaving out the rims, the stars and the weather. It's none where
-// that's something that this doesn't paint, such as a lamp's glow or a reflection.
+// What's at a point of the picture, leaving out the rims, the stars and the weather. It's none
+// where that's something that this doesn't paint, such as a lamp's glow or a reflection.
 pub fn Tracer.behind_weather(self, x: F64, y: F64) -> Dot? {
   (eye, ray) = (@camera.eye, @camera.ray(x, y))
   var is_mirrored = false
