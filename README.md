@@ -1,6 +1,6 @@
 # Three Rings, Many Gardens
 
-Three giant hoops stand in a garden, linked as a trio although no two are linked alone. Each view through them is the same spot in another world, and where openings overlap you see somewhere else again. There are sixteen worlds. Visit them all and come home. A perfect round takes sixteen crossings.
+Three giant hoops stand in a garden, linked as a trio although no two are linked alone. Each view through them is the same spot in another world, and where openings overlap you see somewhere else again. There are sixteen worlds. Visit them all and come home. A perfect round takes sixteen crossings. Each garden also owns a keepsake, and all sixteen are in the wrong gardens. Take them back.
 
 It's a web page that draws on a 2D canvas, written in Stet. Stet's pages are experimental, and this one has only been tried in Chromium.
 
@@ -17,7 +17,17 @@ It's a web page that draws on a 2D canvas, written in Stet. Stet's pages are exp
 - With the focus on the picture, **Enter** or **Space** does what a click at its middle does, once for each press: it glides, strolls or is refused. The keyboard's label names that line, and also shows when Tab brings the focus to the picture. Only while W or the up arrow is held does it name the level line that's being walked.
 - Each hoop has a **low** opening and a **high** one. The six buttons go through one at a time, so the whole game can be played without the picture.
 - The **notebook** keeps a map, and a card for each world that you've found, with a shortest route from home by passages that you've walked. **Go** takes you to one by the shortest way on your map, which from Home is the route on its card. **Retrace my steps** makes your crossings in reverse.
-- If your saved notebook can't be read, you get a new one, and the page says so until you dismiss that or make a crossing. The old text is kept in the browser, where the first crossing moves it to `notebook.unread`.
+- If your saved notebook can't be read, you get a new one, and the page says so until you dismiss that, make a crossing or swap a keepsake. The old text is kept in the browser, where the first crossing or swap moves it to `notebook.unread`.
+
+### The keepsakes
+
+- In the first muddle, each keepsake lies in the garden before its own in this list, and the kettle lies in the last: Home (kettle), Snowfall (sled), The Reef (anchor), Embers (bellows), Overgrown (shears), Lantern Night (drum), Crystal (prism), The Moon (telescope), Leaf Fall (rake), Blossom (kite), Sunflowers (hat), The Flood (boat), The Dunes (hourglass), The Sketch (pencil), Toadstools (basket), Cloudtop (harp).
+- Every world has a **pedestal** on the same spot. An opening shows that world's pedestal, with what lies on it now.
+- You carry one keepsake at most. The **swap button**, or a click on your own world's pedestal, exchanges it with what lies here, but not during a glide or a route. A keepsake on its own pedestal is returned, and stays there. Crossings bring along what you hold, and never swap.
+- The keepsakes have their own **count**: every crossing from the first taking to the last return. The **perfect count** is the sum of each keepsake's fewest crossings to its garden, as the muddle began. Your **best** is the fewest crossings over perfect of any finished muddle.
+- While you hold a keepsake, a **hint** is a shortest way to its garden by any openings, or the swap once you're there. With empty hands it leads to the nearest garden that you haven't visited, and after those to the nearest stray keepsake.
+- Once you've finished a muddle, **Muddle them again** draws a new one, which is one chain through all sixteen gardens. It resets only the keepsakes and their count. **Start again** brings back the first muddle, and keeps your best.
+- All of that is saved with the notebook. One from before there were keepsakes opens with the first muddle, and one with a keepsake missing or doubled can't be read.
 
 ## The rules that it keeps
 
