@@ -39,6 +39,17 @@ pub proof fn no_seam_where_openings_meet(world: World, cutting: Opening, cut: Ho
   claim world.through(cutting).through(high(cut)).through(cutting).through(low(cut)) == world
 }
 
+pub proof fn a_crossing_gains_one_at_most(world: World, opening: Opening, goal: World) {
+  claim world.distance_to(goal) <= world.through(opening).distance_to(goal) + 1
+}
+
+// `route_to` always has a route of just that length, so the distance is the fewest crossings.
+pub proof fn no_route_beats_the_distance(start: World, route: [Opening]) {
+  claim start.distance_to(end_of(start, route)) <= route.size
+
+  if route.size > 0 { no_route_beats_the_distance(start, route[..route.size - 1]) }
+}
+
 pub proof fn reversing_leads_back(start: World, route: [Opening]) {
   claim end_of(end_of(start, route), route.reversed()) == start
 

@@ -80,10 +80,21 @@ pub spec fn end_of(start: World, route: [Opening]) -> World {
   end_of(start, route[..route.size - 1]).through(last)
 }
 
-// A route of at most three crossings between any two worlds.
+// The fewest crossings between two worlds, by any openings.
+pub fn World.distance_to(self, goal: World) -> Int {
+  claim 0 <= result <= 3 and (result == 0) == (goal == self)
+
+  if goal == self { return 0 }
+  if goal.is_odd() == @is_odd() { return 2 }
+  neighbors = [@past_gold, @past_ruby, @past_azure]
+  if neighbors.has(goal) or neighbors.has(goal.twin) { 1 } else { 3 }
+}
+
+// A shortest route between any two worlds.
 pub fn World.route_to(self, goal: World) -> List<Opening> {
   claim @follow(result) == goal
   claim result.size <= 3
+  claim result.size == @distance_to(goal)
 
   if goal == self { return [] }
   if goal == @twin { return [low(:gold), high(:gold)] }
