@@ -2,7 +2,8 @@
 import json { Json }
 import random
 import ./keepsakes { Keepsake, keepsake_count }
-import ./worlds { World }
+import ./laws
+import ./worlds { Opening, World }
 
 // What's on each world's pedestal. An empty one is left out.
 type Pedestals = Map<World, Keepsake>
@@ -52,7 +53,11 @@ pub spec fn is_chain(chain: [Keepsake]) -> Bool {
     and every keepsake: Keepsake { chain.has(keepsake) }
 }
 
-pub fn Muddle.first() -> Muddle { Muddle(Keepsake.all) }
+pub fn Muddle.first() -> Muddle {
+  claim result.is_fresh()
+
+  Muddle(Keepsake.all)
+}
 
 // Each keepsake lies in the garden of the one before it in the chain, and the first in the last's.
 pub fn Muddle.new(chain: [Keepsake]) -> Muddle {
@@ -61,8 +66,7 @@ pub fn Muddle.new(chain: [Keepsake]) -> Muddle {
     result.lying_in(it.garden) == chain[(at + 1) % keepsake_count]
   }
 
-  claim result.held is none and result.count is none
-  claim every here: World { result.perfect_count == result.crossings_needed(here) }
+  claim result.is_fresh()
 
   var pedestals = Pedestals()
   for at, it in chain {
@@ -82,6 +86,8 @@ pub fn Muddle.new(chain: [Keepsake]) -> Muddle {
 }
 
 pub fn Muddle.drawn(seed: u64) -> Muddle {
+  claim result.is_fresh()
+
   var chain: List<Keepsake> = Keepsake.all, rng = random.new(seed)
   rng.shuffle(edit chain)
   Muddle(chain)
@@ -109,34 +115,75 @@ fn errands_length(pedestals: Pedestals) -> Int {
   pedestals.entry_list().sum(it => it.key.distance_to(it.value.garden))
 }
 
-// Exchanges what's held with what lies here, unless that has been returned.
-pub fn Muddle.swap(edit self, here: World) {
-  claim if old @is_tidy(here) {
-    identical(self, old self)
-  } else {
-    @held == old @lying_in(here) and @lying_in(here) == old @held and @count == (old @count else 0)
-  }
-
-  claim every world: World { world == here or @lying_in(world) == old @lying_in(world) }
-  claim @perfect_count == old @perfect_count
-  claim @crossings_needed(here) == old @crossings_needed(here)
-
-  if @is_tidy(here) { return }
-  taken = @pedestals.swap_remove(here)
-  if @held is some(left) { @pedestals[here] = left }
-  @held = taken
-  @count = @count else 0
+// Whether nothing has been taken yet.
+pub fn Muddle.is_fresh(self) -> Bool {
+  @held is none
+    and @count is none
+    and @perfect_count == errands_length(@pedestals)
+    and not World.all.any(world => @is_tidy(world))
 }
 
-pub fn Muddle.count_crossing(edit self) {
-  claim identical(self, Muddle { ..old self, count: @count })
-  claim if old @count is some(count) and not @is_finished() {
-    @count == count + 1
+// Whether the count is possible: the crossings made and those still needed are at least perfect.
+pub fn Muddle.adds_up(self, here: World) -> Bool {
+  count = @count else return @is_fresh()
+  @perfect_count - count <= @crossings_needed(here)
+}
+
+pub proof fn nothing_is_needed_at_the_end(muddle: Muddle, here: World) {
+  claim if muddle.is_finished() { muddle.held is none and muddle.crossings_needed(here) == 0 }
+
+  if muddle.is_finished() {
+    prove if muddle.held is some(it) { not muddle.is_tidy(it.garden) }
+    prove every it in muddle.pedestals.entry_list() { muddle.is_tidy(it.key) }
+  }
+}
+
+// Exchanges what's held with what lies here, unless that has been returned.
+pub fn Muddle.after_swap(self, here: World) -> Muddle {
+  claim if @is_tidy(here) {
+    identical(result, self)
   } else {
-    @count == old @count
+    result.held == @lying_in(here)
+      and result.lying_in(here) == @held
+      and result.count == (@count else 0)
   }
 
-  if @count is some(count) and not @is_finished() { @count = count + 1 }
+  claim every world: World { world == here or result.lying_in(world) == @lying_in(world) }
+  claim result.perfect_count == @perfect_count
+  claim result.crossings_needed(here) == @crossings_needed(here)
+  claim if @adds_up(here) { result.adds_up(here) }
+
+  if @is_tidy(here) { return self }
+  var pedestals = copy @pedestals
+  taken = pedestals.swap_remove(here)
+  if @held is some(left) { pedestals[here] = left }
+  Muddle { ..self, pedestals, held: taken, count: @count else 0 }
+}
+
+// What's held comes along, so a crossing changes nothing but the count.
+pub fn Muddle.after_crossing(self) -> Muddle {
+  claim identical(self, Muddle { ..result, count: @count })
+  claim if @count is some(count) and not @is_finished() {
+    result.count == count + 1
+  } else {
+    result.count == @count
+  }
+
+  if @count is some(count) and not @is_finished() {
+    Muddle { ..copy self, count: count + 1 }
+  } else {
+    self
+  }
+}
+
+pub proof fn a_crossing_adds_up(muddle: Muddle, from: World, opening: Opening) {
+  claim if muddle.adds_up(from) and muddle.after_crossing() returns next {
+    next.adds_up(from.through(opening))
+  }
+
+  nothing_is_needed_at_the_end(muddle, from)
+  nothing_is_needed_at_the_end(muddle, from.through(opening))
+  if muddle.held is some(it) { laws.a_crossing_gains_one_at_most(from, opening, it.garden) }
 }
 
 // Where to swap next: the garden of what's held, or else the nearest that has a stray keepsake.

@@ -2,9 +2,9 @@
 fn tidy(edit muddle: Muddle, start: World) -> World {
   var here = start
   while muddle.next_stop(here) is some(stop) {
-    for _ in here.route_to(stop) { muddle.count_crossing() }
+    for _ in here.route_to(stop) { muddle = muddle.after_crossing() }
     here = stop
-    muddle.swap(here)
+    muddle = muddle.after_swap(here)
   }
 
   here
@@ -24,15 +24,15 @@ test "the first muddle is the ticket's, with a perfect count of thirty" {
 
 test "the count runs from the first taking, even with empty hands, and a return is for good" {
   var muddle = Muddle.first()
-  muddle.count_crossing()
+  muddle = muddle.after_crossing()
   expect muddle.count is none
-  muddle.swap(:home)
-  muddle.swap(:home)
-  muddle.count_crossing()
+  muddle = muddle.after_swap(:home)
+  muddle = muddle.after_swap(:home)
+  muddle = muddle.after_crossing()
   expect muddle.held is none and muddle.count == 1
 
-  muddle.swap(:home)
-  for _ in 0..2 { muddle.swap(:snow) }
+  muddle = muddle.after_swap(:home)
+  for _ in 0..2 { muddle = muddle.after_swap(:snow) }
   expect muddle.lying_in(:snow) == :sled and muddle.held == :anchor and muddle.returned_count() == 1
 }
 
@@ -47,7 +47,7 @@ test "a drawn muddle is one chain, and takes its perfect count from wherever it'
   }
 
   expect tidy(edit muddle, start) == start
-  muddle.count_crossing()
+  muddle = muddle.after_crossing()
   expect muddle.returned_count() == 16 and muddle.count == muddle.perfect_count
 }
 
@@ -57,14 +57,14 @@ test "a hundred draws are all different" {
 
 test "a muddle can be finished after any swaps" (seed: u64, swaps: List<World>, start: World) {
   var muddle = Muddle.drawn(seed)
-  for world in swaps { muddle.swap(world) }
+  for world in swaps { muddle = muddle.after_swap(world) }
   _ = tidy(edit muddle, start)
   expect muddle.returned_count() == 16 and muddle.held is none
 }
 
 test "a saved muddle is refused if a keepsake is missing or doubled" {
   var muddle = Muddle.first()
-  muddle.swap(:home)
+  muddle = muddle.after_swap(:home)
   saved = json.encode(muddle)
   expect json.try_decode<Muddle>(saved) == muddle
   (before, after) = each(

@@ -1,6 +1,7 @@
 // What the wanderer has done so far, and the routes that worked.
 import json { Json }
 import ./laws
+import ./muddle { Muddle }
 import ./worlds { Opening, World, end_of }
 
 pub const world_count = 16
@@ -29,6 +30,10 @@ pub type Notebook {
   pub readonly crossing_count: Size,
   // How many crossings it took to visit every world and come home, once that's done.
   pub readonly finished_in: Size?,
+  // A notebook that was saved before there were keepsakes opens with the first muddle.
+  pub readonly muddle: Muddle = Muddle.first(),
+  // The fewest crossings over perfect of any finished muddle.
+  pub readonly best: Size? = none,
 }
   // Every route that's written down leads from home to its world.
   claim every entry in @entries { World.home.follow(entry.route) == entry.world }
@@ -64,8 +69,17 @@ pub type Notebook {
   } else {
     @entries.size < world_count or World.home.follow(@trail) != :home
   }
+  claim @muddle.adds_up(World.home.follow(@trail))
 
 pub Notebook is Json
+
+pub proof fn no_muddle_ends_under_its_perfect_count(book: Notebook) {
+  claim if book.muddle.is_finished() {
+    book.muddle.count is some(count) and count >= book.muddle.perfect_count
+  }
+
+  muddle.nothing_is_needed_at_the_end(book.muddle, book.here())
+}
 
 fn lists(entries: [Entry], world: World) -> Bool { entries.any(it => it.world == world) }
 
@@ -152,6 +166,7 @@ pub fn Notebook.cross(edit self, opening: Opening) {
   }
 
   claim @crossing_count == old @crossing_count + 1
+  claim identical(@muddle, (old @muddle).after_crossing()) and @best == old @best
   claim if old @finished_in is none and @here() == :home and @is_full() {
     @finished_in == @crossing_count
   } else {
@@ -161,6 +176,8 @@ pub fn Notebook.cross(edit self, opening: Opening) {
   from = @here()
   to = from.through(opening)
   @crossing_count += 1
+  proof muddle.a_crossing_adds_up(@muddle, from, opening)
+  @muddle = @muddle.after_crossing()
   if not maps(@passages, from, opening) {
     spec (before, passage) = (@passages, Passage { from, opening })
     @passages.push(Passage { from, opening })
@@ -193,6 +210,41 @@ fn extended(trail: [Opening], opening: Opening) -> List<Opening> {
 // No world loses its place in the list.
 spec fn keeps_worlds(before: [Entry], after: [Entry]) -> Bool {
   before.size <= after.size and every at, it in before { after[at].world == it.world }
+}
+
+// Returns false if this garden's keepsake is already back, so that there's nothing to swap.
+pub fn Notebook.swap(edit self) -> Bool {
+  claim result == not (old @muddle).is_tidy(@here())
+  claim identical(self, Notebook { ..old self, muddle: @muddle, best: @best })
+  claim identical(@muddle, (old @muddle).after_swap(@here()))
+  claim if result and @muddle.is_finished() {
+    @muddle.count is some(count)
+      and @best == min(count - @muddle.perfect_count, old @best else count)
+  } else {
+    @best == old @best
+  }
+
+  if @muddle.is_tidy(@here()) { return false }
+  @muddle = @muddle.after_swap(@here())
+  if @muddle.is_finished() and @muddle.count is some(count) {
+    proof no_muddle_ends_under_its_perfect_count(self)
+    over = count - @muddle.perfect_count
+    @best = min(over, @best else over)
+  }
+
+  true
+}
+
+pub fn Notebook.muddle_again(edit self, seed: u64) {
+  claim identical(self, Notebook { ..old self, muddle: Muddle.drawn(seed) })
+
+  @muddle = Muddle.drawn(seed)
+}
+
+pub fn Notebook.start_again(edit self) {
+  claim identical(self, Notebook { ..Notebook(), best: old @best })
+
+  self = Notebook { ..Notebook(), best: @best }
 }
 
 pub fn Notebook.way_back(self) -> List<Opening> {

@@ -1,3 +1,4 @@
+import ./keepsakes { Keepsake }
 import ./worlds { Hoop, high, low }
 
 fn after(route: [Opening]) -> Notebook {
@@ -171,4 +172,128 @@ test "a saved notebook is refused if its score can't be right" {
   for count in [0, 5] {
     expect not is_read_back(dawdle, (edit it) => it.crossing_count = count)
   }
+}
+
+// `deliver` takes what's held to its garden and swaps there, so that generated games get to the
+// end.
+type Move = cross(Opening) | swap | deliver(times: u8) | muddle_again(u64) | start_again
+
+// The keepsakes as the ticket words them. Each has a place, which is none while it's held.
+data Model { places: List<World?>, here: World, count: Int?, perfect: Int, best: Int? }
+
+fn fewest_crossings(from: World, to: World) -> Int {
+  var reached = Set.of([from]), count = 0
+  while not reached.has(to) {
+    reached = Set.of(
+      reached.keys().flat_map(
+        world => (Hoop.all.map(low) + Hoop.all.map(high)).map(opening => world.through(opening))
+      )
+    )
+    count += 1
+  }
+
+  count
+}
+
+fn Model.lay_out(edit self, place_of: fn(Keepsake) -> World) {
+  @places = Keepsake.all.map(it => some(place_of(it)))
+  @perfect = Keepsake.all.sum(it => fewest_crossings(place_of(it), it.garden))
+  @count = none
+}
+
+fn Model.start_again(edit self) {
+  @here = :home
+  @lay_out(it => Keepsake.all[(Int(it) + 15) % 16].garden)
+}
+
+fn Model.at(self, place: World?) -> Keepsake? {
+  Keepsake.all.first_where(it => @places[Int(it)] == place)
+}
+
+fn Model.returned(self) -> Int { Keepsake.all.count(it => @places[Int(it)] == it.garden) }
+
+fn Model.cross(edit self, opening: Opening) {
+  @here = @here.through(opening)
+  if @returned() < 16 { @count = @count.map(it => it + 1) }
+}
+
+fn Model.swap(edit self) -> Bool {
+  (held, lying) = (@at(none), @at(@here))
+  if lying?.garden == @here { return false }
+  if held is some(it) { @places[Int(it)] = @here }
+  if lying is some(it) { @places[Int(it)] = none }
+  count = @count else 0
+  @count = count
+  if @returned() == 16 { @best = min(count - @perfect, @best else Int.max_value()) }
+  true
+}
+
+fn play(edit book: Notebook, edit model: Model, move: Move) {
+  match move {
+    :cross(opening) => {
+      book.cross(opening)
+      model.cross(opening)
+    }
+    :swap => expect book.swap() == model.swap()
+    :deliver(times) => for _ in 0..times % 24 {
+      route = model.here.route_to(model.at(none)?.garden else model.here)
+      for opening in route { play(edit book, edit model, :cross(opening)) }
+      play(edit book, edit model, :swap)
+    }
+    :muddle_again(seed) => {
+      book.muddle_again(seed)
+      model.lay_out(
+        it => World.all.first_where(world => book.muddle.lying_in(world) == it) else panic("lost")
+      )
+    }
+    :start_again => {
+      book.start_again()
+      model.start_again()
+    }
+  }
+}
+
+test "the keepsakes agree with a plain model, and read back after each move" (moves: List<Move>) {
+  var book = Notebook()
+  var model = Model { places: [], here: :home, count: none, perfect: 0, best: none }
+  model.start_again()
+  for move in moves {
+    play(edit book, edit model, move)
+    expect book.here() == model.here and book.muddle.held == model.at(none)
+    expect World.all.all(world => book.muddle.lying_in(world) == model.at(world))
+    expect book.muddle.returned_count() == model.returned()
+    expect book.muddle.count == model.count and book.muddle.perfect_count == model.perfect
+    expect book.best == model.best
+    expect json.try_decode<Notebook>(json.encode(book)) == book
+  }
+}
+
+// Wastes some crossings with the first keepsake in hand, and then returns them all.
+fn tidy(edit book: Notebook, wasted: Int) {
+  _ = book.swap()
+  for _ in 0..wasted { book.cross(low(:gold)) }
+  while book.muddle.held is some(keepsake) {
+    for opening in book.here().route_to(keepsake.garden) { book.cross(opening) }
+    _ = book.swap()
+  }
+}
+
+test "the best only gets better, and outlasts a new muddle and a new start" {
+  var book = Notebook()
+  for (wasted, best) in [(4, 4), (6, 4), (2, 2)] {
+    tidy(edit book, wasted)
+    expect book.muddle.is_finished() and book.best == best
+    book.muddle_again(u64(wasted))
+  }
+
+  book.start_again()
+  expect book == Notebook { ..Notebook(), best: 2 }
+}
+
+test "a saved notebook is refused if the keepsakes' count is too low to be true" {
+  var book = Notebook()
+  tidy(edit book, 2)
+  saved = json.encode(book)
+  expect json.try_decode<Notebook>(saved.replace(`"count":32`, `"count":30`)) is not none
+  expect json.try_decode<Notebook>(saved.replace(`"count":32,`, each(`"count":29,`, ""))) is none
 }
