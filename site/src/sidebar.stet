@@ -65,7 +65,7 @@ view Advice() {
   var wants_hints = false
 
   <div class="advice" role="status">
-    if journey.book.hint() is some(way) {
+    if journey.book.way_onward() is some(way) {
       <label><input type="checkbox" role="switch" checked={edit @wants_hints}/>"Hints"</label>
       if @wants_hints { <span id="hint">"Try " <Chips openings={way}/></span> }
     } else if journey.book.finished_in is some(count) {

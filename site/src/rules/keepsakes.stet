@@ -3,22 +3,22 @@ import json { Json }
 import ./worlds { World }
 
 pub table Keepsake | garden: World {
-  kettle | :home
-  sled | :snow
-  anchor | :reef
-  bellows | :embers
-  shears | :jungle
-  drum | :lanterns
-  prism | :crystal
-  telescope | :moon
-  rake | :autumn
-  kite | :blossom
-  hat | :sunflowers
-  boat | :flood
-  hourglass | :dunes
-  pencil | :paper
-  basket | :toadstools
-  harp | :clouds
+  kettle           | :home
+  sled             | :snow
+  anchor           | :reef
+  bellows          | :embers
+  shears           | :jungle
+  drum             | :lanterns
+  prism            | :crystal
+  telescope        | :moon
+  rake             | :autumn
+  kite             | :blossom
+  hat              | :sunflowers
+  boat             | :flood
+  hourglass        | :dunes
+  pencil           | :paper
+  basket           | :toadstools
+  harp             | :clouds
 }
 
 pub Keepsake is Json

@@ -56,7 +56,7 @@ test "the search for a way ends, whatever loops the map has" (
 
 test "following the hints and then the way back always finishes" (start: List<Opening>) {
   var notebook = after(start)
-  while notebook.hint() is some(way) {
+  while notebook.way_onward() is some(way) {
     for opening in way { notebook.cross(opening) }
   }
 
@@ -195,6 +195,12 @@ fn fewest_crossings(from: World, to: World) -> Int {
   count
 }
 
+fn Model.new() -> Model {
+  var model = Model { places: [], here: :home, count: none, perfect: 0, best: none }
+  model.start_again()
+  model
+}
+
 fn Model.lay_out(edit self, place_of: fn(Keepsake) -> World) {
   @places = Keepsake.all.map(it => some(place_of(it)))
   @perfect = Keepsake.all.sum(it => fewest_crossings(place_of(it), it.garden))
@@ -255,8 +261,7 @@ fn play(edit book: Notebook, edit model: Model, move: Move) {
 
 test "the keepsakes agree with a plain model, and read back after each move" (moves: List<Move>) {
   var book = Notebook()
-  var model = Model { places: [], here: :home, count: none, perfect: 0, best: none }
-  model.start_again()
+  var model = Model()
   for move in moves {
     play(edit book, edit model, move)
     expect book.here() == model.here and book.muddle.held == model.at(none)
@@ -296,4 +301,30 @@ test "a saved notebook is refused if the keepsakes' count is too low to be true"
   saved = json.encode(book)
   expect json.try_decode<Notebook>(saved.replace(`"count":32`, `"count":30`)) is not none
   expect json.try_decode<Notebook>(saved.replace(`"count":32,`, each(`"count":29,`, ""))) is none
+}
+
+test "after any moves, the hints go by shortest ways, visit every garden and return every keepsake" (
+  moves: List<Move>,
+) {
+  var book = Notebook()
+  var model = Model()
+  for move in moves { play(edit book, edit model, move) }
+  while book.hint() is some(hint) {
+    unvisited = World.all.filter(world => not book.has_visited(world))
+    strays = World.all.filter(world => model.at(world)?.garden != world)
+    goals: List<World> = if model.at(none) is some(held) {
+      [held.garden]
+    } else if unvisited.is_empty() {
+      strays
+    } else {
+      unvisited
+    }
+
+    way = if hint is :go(openings) { openings } else { [] }
+    expect goals.has(model.here.follow(way))
+    expect way.size == goals.map(goal => fewest_crossings(model.here, goal)).min()
+    play(edit book, edit model, if hint == :swap { :swap } else { :cross(way[0]) })
+  }
+
+  expect model.returned() == 16 and book.is_full()
 }
