@@ -22,8 +22,13 @@ claim before journey.cross(noted) {
 
 claim never uses Notebook.cross except [journey.cross]
 
+// Nothing swaps by itself, or gets round the check that the wanderer is at rest.
+claim never uses Notebook.swap except [journey.swap]
+claim never uses journey.swap except [wanderer.swap]
+
 // Start again only erases the notebook once the wanderer has agreed to that.
 claim before journey.start_again() { dialog.confirm returned true }
+claim never uses Notebook.start_again except [journey.start_again]
 
 view Page() {
   <div

@@ -1,5 +1,7 @@
 import test_tabs { BrowserTab, TestColor, css, wait }
-import ./visitor { arrive, arrive_in_a_hurry, cross, garden, here, hold, pixel, put_in, tally }
+import ./visitor {
+  arrive, arrive_in_a_hurry, cross, garden, here, hold, pixel, put_in, satchel, tally,
+}
 
 with test_tabs
 
@@ -137,4 +139,22 @@ test "a crossing ends the message even if it can't be saved, and Start again doe
   tab.click("Erase it")
   wait(500ms)
   expect here(tab) == "Home" and not is_told(tab)
+}
+
+test "a save with the sled in two places is unreadable, and a swap ends the message" {
+  tab = arrive_in_a_hurry()
+  tab.click("Take the sled")
+  saved = tab.stored(:local, "notebook") else panic("the swap was saved")
+  doubled = saved.replace(`"pedestals":[`, `"pedestals":[["home","sled"],`)
+  tab.store(:local, "notebook", doubled)
+  tab.reload()
+  wait(500ms)
+  expect is_told(tab) and satchel(tab)[2..] == ["The sled lies here.", "Your hands are empty."]
+
+  if each(false, true) { tab.click("OK") }
+  tab.press_in("Take the sled", "enter")
+  wait(500ms)
+  expect not is_told(tab) and tab.stored(:local, "notebook.unread") == doubled
+  spoil_notebook(tab)
+  expect is_told(tab)
 }

@@ -43,7 +43,7 @@ pub view Ending(crossing_count: Int) {
 pub action start_again() {
   skip if running
 
-  detail = "Your routes and your map will be erased, and you'll be back at home."
+  detail = "Your routes and your map will be erased, and you'll be back at home. The keepsakes go back to the first muddle."
   if await dialog.confirm(
     "Start a new notebook?",
     detail: detail,

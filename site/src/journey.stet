@@ -1,23 +1,28 @@
 // The notebook, which is kept in the browser. It also says which world the wanderer is in.
 import storage
 import widgets/toasts
+import ./names
 import ./rules/notebook { Notebook }
 import ./rules/worlds { Opening }
 import ./wanderer
 
-// Tabs share one notebook. When another changes it, this tab's plans start from the wrong world.
-live saved = storage.slot("notebook", Notebook(), on.outside_change: wanderer.stop())
+// Tabs share one notebook.
+live saved = storage.slot("notebook", Notebook(), on.outside_change: hear_other_tab())
 
 pub live book = @saved.value
 pub live here = @book.here()
+pub live muddle = @book.muddle
 
 // Whether the round has just been finished, in this tab.
 pub var is_celebrating = false
 
-// Text that can't be read stays saved until the first crossing, so a reload has to know this too.
+// What a screen reader is told of this tab's latest swap.
+pub var last_swap = ""
+
+// Text that can't be read stays saved until the first change, so a reload has to know this too.
 live is_message_dismissed = storage.slot("notebook.dismissed", false, shows_notice: false)
 
-// The first crossing stops this task, which takes its toast away.
+// The first crossing or swap stops this task, which takes its toast away.
 task tell_of_new_notebook {
   run while @saved.is_unreadable and @saved.found is none and not @is_message_dismissed.value
 
@@ -28,18 +33,36 @@ task tell_of_new_notebook {
   @is_message_dismissed.set(true)
 }
 
+// This tab's plans may now start from the wrong world, and its last swap is old news.
+fn hear_other_tab() {
+  wanderer.stop()
+  @last_swap = ""
+}
+
+// The unreadable text has been replaced, so the next that turns up gets its own message.
+fn forget_dismissal() {
+  if @is_message_dismissed.value { @is_message_dismissed.set(false) }
+}
+
 pub fn cross(openings: [Opening]) {
   for opening in openings {
     @saved.change(it => it.cross(opening))
-    if @is_message_dismissed.value { @is_message_dismissed.set(false) }
+    forget_dismissal()
     if @book.finished_in == @book.crossing_count { @is_celebrating = true }
   }
+}
+
+pub fn swap() {
+  if not @saved.change(it => it.swap()) { return }
+  forget_dismissal()
+  @last_swap = names.swap_report(@muddle, @here)
 }
 
 pub fn end_celebration() { @is_celebrating = false }
 
 pub fn start_again() {
-  @saved.set(Notebook())
+  @saved.change(it => it.start_again())
+  @last_swap = ""
   @is_celebrating = false
   wanderer.return_to_start()
 }

@@ -6,8 +6,10 @@ import ./ending
 import ./guide { Guide }
 import ./journey
 import ./routes { Routes }
+import ./rules/muddle { Muddle }
 import ./rules/notebook { world_count }
 import ./rules/worlds { Hoop, high, low }
+import ./satchel { Satchel }
 import ./wanderer
 
 table Section | title: Str {
@@ -27,6 +29,7 @@ pub view Sidebar() {
       </p>
     </header>
     <Tally/>
+    <Satchel/>
     <Advice/>
     <Openings/>
     <tabs.Tabs
@@ -45,7 +48,7 @@ pub view Sidebar() {
         :guide => <Guide/>
       }
     </tabs.Panel>
-    if journey.book.crossing_count > 0 {
+    if journey.book.crossing_count > 0 or journey.muddle != Muddle.first() {
       <footer><button class="small" on.click={ending.start_again()}>"Start again"</button></footer>
     }
   </aside>

@@ -93,3 +93,7 @@ pub fn blueness(tab: BrowserTab, postcard: Str) -> Int {
   sky = tab.color_at(css(postcard), 0.68 * box.width, 0.06 * box.height)
   sky.b - sky.r
 }
+
+// What the notebook says of the keepsakes: how many are returned, the count, what lies here and
+// what's held.
+pub fn satchel(tab: BrowserTab) -> List<Text> { tab.texts(css(".score > *, #lying, #held")) }

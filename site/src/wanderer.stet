@@ -18,6 +18,7 @@ pub live ahead = @plans.ahead()
 
 pub live is_gliding = @plans.is_gliding()
 pub live is_at_rest = not @is_gliding and @ahead.is_empty()
+pub live can_swap = @is_at_rest and not journey.muddle.is_tidy(journey.here)
 
 pub fn advance(seconds: F64, pace: Pace) {
   if not @is_at_rest {
@@ -45,6 +46,10 @@ pub fn circle(angle: F64) {
 
 pub fn look(rightward: F64, upward: F64) {
   if @is_at_rest { walking.look(edit @pose, rightward, upward) }
+}
+
+pub fn swap() {
+  if @can_swap { journey.swap() }
 }
 
 pub fn go_toward(direction: Vec) -> Bool { @plans.go_toward(@pose, direction) }

@@ -1,0 +1,125 @@
+import test_tabs { BrowserTab, becomes_true, css, role, wait }
+import ./visitor { arrive, arrive_in_a_hurry, cross, garden, here, satchel, settle, tally }
+
+with test_tabs
+
+const untouched: List<Text> = [
+  "0 of 16 returned",
+  "0 crossings, perfect is 30",
+  "The sled lies here.",
+  "Your hands are empty.",
+]
+
+fn heard(tab: BrowserTab) -> Text { tab.texts(css("#swapped[role=status]")).join("") }
+
+test "the sled is taken at Home and returned in Snowfall, where it stays" {
+  tab = arrive_in_a_hurry()
+  expect satchel(tab) == untouched
+  tab.click("Take the sled")
+  expect satchel(tab)[2..]
+    == ["The pedestal is empty.", "You hold the sled, which belongs in Snowfall."]
+  expect heard(tab) == "You took the sled, which belongs in Snowfall. 0 of 16 returned."
+
+  cross(tab, ["low Ruby"])
+  tab.press_in("Swap the sled for the anchor", "enter")
+  expect heard(tab)
+    == "You returned the sled. You took the anchor, which belongs in The Reef. 1 of 16 returned."
+  expect tab.is_focused(css("#swap")) and tab.is_disabled("Nothing to swap here")
+  tab.press("enter")
+  for page in ["Map", "Guide", "Routes"] {
+    tab.click(page)
+    expect satchel(tab) == [
+      "1 of 16 returned",
+      "1 crossing, perfect is 30",
+      "The sled is back here.",
+      "You hold the anchor, which belongs in The Reef.",
+    ]
+  }
+}
+
+test "Retrace brings along what's held, and a reload and a second tab show the same" {
+  set_time_limit(120s)
+  (tab, other) = (arrive_in_a_hurry(), arrive_in_a_hurry())
+  tab.click("Take the sled")
+  cross(tab, ["low Gold"])
+  tab.click("Swap the sled for the drum")
+  tab.click("Retrace my steps")
+  settle(tab)
+  tab.click("Leave the drum")
+  expect heard(tab) == "You left the drum. 0 of 16 returned."
+  tab.reload()
+  for it in [tab, other] {
+    expect satchel(it) == [
+      "0 of 16 returned",
+      "2 crossings, perfect is 30",
+      "The drum lies here.",
+      "Your hands are empty.",
+    ]
+  }
+}
+
+test "nothing can be swapped until a glide has landed" {
+  set_time_limit(120s)
+  tab = arrive()
+  tab.click("Take the sled")
+  tab.press_in(garden(), "enter")
+  var frames_after_crossing = 0
+  while tab.is_disabled(css("#swap")) {
+    tab.press_in(css("#swap"), "enter")
+    if here(tab) == "The Moon" { frames_after_crossing += 1 }
+    wait(250ms)
+  }
+
+  expect frames_after_crossing > 1 and here(tab) == "The Moon"
+  expect satchel(tab) == [
+    "0 of 16 returned",
+    "3 crossings, perfect is 30",
+    "The rake lies here.",
+    "You hold the sled, which belongs in Snowfall.",
+  ]
+}
+
+test "nothing can be swapped between the glides of a route" {
+  tab = arrive_in_a_hurry()
+  for opening in ["low Gold", "low Ruby"] { tab.press_in("Go through {opening}", "enter") }
+  while here(tab) != "Lantern Night" {
+    tab.press_in(css("#swap"), "enter")
+    wait(250ms)
+  }
+
+  expect satchel(tab) == untouched[..2] + ["The prism lies here.", "Your hands are empty."]
+}
+
+test "a double click makes one swap, and Start again is then offered, which undoes it" {
+  tab = arrive_in_a_hurry()
+  expect not tab.is_visible("Start again")
+  tab.double_click("Take the sled")
+  expect tab.is_visible("Leave the sled")
+  if each(false, true) { tab.press_in("Leave the sled", "enter") }
+  wait(1s)
+  tab.click("Start again")
+  tab.click("Erase it")
+  expect satchel(tab) == untouched and not tab.is_visible("Start again")
+}
+
+test "a tab that hasn't heard of another's swap yet can't take the same keepsake" {
+  tab = arrive_in_a_hurry()
+  tab.click("Take the sled")
+  taken = tab.stored(:local, "notebook")
+  tab.press_in("Leave the sled", "enter")
+  tab.store(:local, "notebook", taken, is_heard: false)
+  tab.press_in("Take the sled", "enter")
+  expect satchel(tab) == untouched and heard(tab) == "You left the sled. 0 of 16 returned."
+}
+
+test "a swap in one tab stops another's glide, and is only announced where it was made" {
+  set_time_limit(120s)
+  (gliding, swapping) = (arrive(), arrive())
+  gliding.click("Take the sled")
+  gliding.click("Go through low Gold")
+  wait(500ms)
+  swapping.click("Leave the sled")
+  wait(6s)
+  for tab in [gliding, swapping] { expect satchel(tab) == untouched and here(tab) == "Home" }
+  expect heard(gliding) == "" and heard(swapping) == "You left the sled. 0 of 16 returned."
+}
