@@ -51,6 +51,29 @@ path.high {
   box-shadow: 0 0 0 3px var(--ink);
 }
 
+/* The marks lie over a stop's edge, and a press goes through them. */
+.stop small {
+  position: absolute;
+  border: 1px solid var(--ink);
+  border-radius: 1rem;
+  color: var(--ink);
+  font: 700 0.68rem/0.95rem var(--font-sans);
+  text-align: center;
+  pointer-events: none;
+}
+
+.home {
+  top: 82%;
+  padding: 0 0.3rem;
+  background: white;
+}
+
+.star {
+  inset: -0.3rem -0.3rem auto auto;
+  width: 1.1rem;
+  background: #ffd84d;
+}
+
 p {
   color: var(--faded-ink);
 }

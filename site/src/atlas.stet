@@ -31,7 +31,9 @@ pub view Atlas() {
     </svg>
     for world in World.all { <Stop world={world}/> }
   </div>
-  <p>"Each line is a passage that you've walked, in its hoop's color. The dashed ones are high."</p>
+  <p>
+    "Each line is a passage that you've walked, in its hoop's color. The dashed ones are high. A star marks a garden whose keepsake is back."
+  </p>
 }
 
 // A high passage bows, to keep clear of the low ones.
@@ -67,6 +69,10 @@ view Stop(world: World) {
       </button>
     } else {
       <span aria-hidden="true">"?"</span>
+    }
+    if world == :home { <small class="home">"Home"</small> }
+    if journey.muddle.is_tidy(world) {
+      <small class="star" role="img" aria-label="{name_of(world)} has its keepsake back">"★"</small>
     }
   </div>
 }

@@ -28,3 +28,16 @@ test "an arrow key that turns the notebook's page doesn't turn the wanderer" {
   point(tab, 0.0, 0.0)
   expect tab.texts(css(".sight strong")) == ["The Moon"]
 }
+
+test "the map marks Home, and each garden whose keepsake is back" {
+  tab = arrive_in_a_hurry()
+  tab.click("Map")
+  tab.click("Take the sled")
+  cross(tab, ["low Ruby"])
+  expect tab.count(css(".atlas .star")) == 0
+  tab.click("Swap the sled for the anchor")
+  expect tab.name_of(css(".atlas .star")) == "Snowfall has its keepsake back"
+  for (mark, name) in [(".star", "Snowfall"), (".home", "Home")] {
+    expect tab.bounding_box(css(".atlas {mark}")).overlaps(tab.bounding_box("Go to {name}"))
+  }
+}

@@ -21,8 +21,14 @@ li.here {
 }
 
 h3 {
-  margin: 0 0 0.15rem;
+  margin: 0;
   font-size: 1.05rem;
+}
+
+.lying {
+  margin: 0 0 0.15rem;
+  color: var(--faded-ink);
+  font-size: 0.8rem;
 }
 
 .missing {

@@ -1,6 +1,6 @@
 // The notebook's list of the worlds that have been visited, each with a shortest route from home.
 import ./journey
-import ./names { name_of }
+import ./names { name_of, what_lies_in }
 import ./postcard { Postcard }
 import ./chips { Chips }
 import ./rules/notebook { Card, world_count }
@@ -26,6 +26,7 @@ view CardRow(card: Card) {
     <Postcard world={card.world}/>
     <div>
       <h3>{name_of(card.world)}</h3>
+      <p class="lying">{what_lies_in(journey.muddle, card.world)}</p>
       <Chips openings={card.route}/>
     </div>
     <button

@@ -1,5 +1,5 @@
-import test_tabs { BrowserTab, css }
-import ./visitor { arrive_in_a_hurry, cross, here, settle, tally }
+import test_tabs { BrowserTab, css, wait }
+import ./visitor { arrive_in_a_hurry, cross, here, lying_on_card, satchel, settle, tally }
 
 with test_tabs
 
@@ -45,6 +45,14 @@ test "a perfect round has short routes, even if it was saved with long ones" {
   expect tab.is_visible("You made the whole round in 16 crossings.")
   expect route_on(tab, "Crystal") == ["low Azure", "low Gold"]
   expect route_on(tab, "The Moon").size == 3 and route_on(tab, "The Sketch").size == 8
+
+  // That save is from before there were keepsakes, and a round that takes nothing moves none.
+  wait(500ms)
+  expect not tab.is_visible(css(".toast"))
+  expect satchel(tab)[..2] == ["0 of 16 returned", "0 crossings, perfect is 30"]
+  expect lying_on_card(tab, "Snowfall") == "The anchor lies here"
+  expect tab.texts(css(".entries .lying")).map(it => it.words().list()[1]).join(" ")
+    == "sled drum prism kite shears kettle harp hat basket pencil boat anchor bellows rake telescope hourglass"
 
   // The cards are in the order that the round found them.
   for at in 0..16 {

@@ -1,5 +1,7 @@
 import test_tabs { BrowserTab, becomes_true, css, role, wait }
-import ./visitor { arrive, arrive_in_a_hurry, cross, garden, here, satchel, settle, tally }
+import ./visitor {
+  arrive, arrive_in_a_hurry, cross, garden, here, lying_on_card, satchel, settle, tally,
+}
 
 with test_tabs
 
@@ -55,6 +57,8 @@ test "Retrace brings along what's held, and a reload and a second tab show the s
       "The drum lies here.",
       "Your hands are empty.",
     ]
+    expect lying_on_card(it, "Home") == "The drum lies here"
+    expect lying_on_card(it, "Overgrown") == "The sled lies here"
   }
 }
 
@@ -77,6 +81,9 @@ test "nothing can be swapped until a glide has landed" {
     "The rake lies here.",
     "You hold the sled, which belongs in Snowfall.",
   ]
+  expect lying_on_card(tab, "Home") == "The pedestal is empty"
+  expect lying_on_card(tab, "Blossom") == "The hat lies here"
+  expect lying_on_card(tab, "Embers") == "The shears lie here"
 }
 
 test "nothing can be swapped between the glides of a route" {

@@ -13,11 +13,11 @@ test "the order of two crossings decides the world, and both routes are noted" {
   expect tally(tab) == "5 of 16 gardens, 6 crossings"
   expect tab.has_text(css(".missing"), "11 gardens still to find")
   expect tab.texts(css(".entries li")) == [
-    "Home Go",
-    "Overgrown low Gold Go",
-    "Lantern Night low Gold low Ruby Go",
-    "Snowfall low Ruby Go",
-    "Sunflowers low Ruby low Gold Here",
+    "Home The sled lies here Go",
+    "Overgrown The drum lies here low Gold Go",
+    "Lantern Night The prism lies here low Gold low Ruby Go",
+    "Snowfall The anchor lies here low Ruby Go",
+    "Sunflowers The boat lies here low Ruby low Gold Here",
   ]
 }
 

@@ -97,3 +97,8 @@ pub fn blueness(tab: BrowserTab, postcard: Str) -> Int {
 // What the notebook says of the keepsakes: how many are returned, the count, what lies here and
 // what's held.
 pub fn satchel(tab: BrowserTab) -> List<Text> { tab.texts(css(".score > *, #lying, #held")) }
+
+pub fn lying_on_card(tab: BrowserTab, name: Str) -> Text {
+  at = tab.texts(css(".entries h3")).find(name) else panic("{name} has no card")
+  tab.texts(css(".entries .lying"))[at]
+}
