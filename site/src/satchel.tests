@@ -1,6 +1,7 @@
 import test_tabs { BrowserTab, becomes_true, css, role, wait }
 import ./visitor {
-  arrive, arrive_in_a_hurry, cross, garden, here, lying_on_card, satchel, settle, tally,
+  arrive, arrive_in_a_hurry, cross, follow_hint, garden, here, lying_on_card, satchel, settle,
+  tally,
 }
 
 with test_tabs
@@ -84,6 +85,13 @@ test "nothing can be swapped until a glide has landed" {
   expect lying_on_card(tab, "Home") == "The pedestal is empty"
   expect lying_on_card(tab, "Blossom") == "The hat lies here"
   expect lying_on_card(tab, "Embers") == "The shears lie here"
+
+  // The map has no way to Snowfall, but the hint does.
+  tab.set_reduced_motion(true)
+  tab.click("Hints")
+  expect tab.count(css("#hint .crossing")) == 2 and not tab.is_visible("Go to Snowfall")
+  follow_hint(tab)
+  expect here(tab) == "Snowfall" and tab.texts(css("#hint")) == ["Swap the sled for the anchor"]
 }
 
 test "nothing can be swapped between the glides of a route" {
@@ -129,4 +137,23 @@ test "a swap in one tab stops another's glide, and is only announced where it wa
   wait(6s)
   for tab in [gliding, swapping] { expect satchel(tab) == untouched and here(tab) == "Home" }
   expect heard(gliding) == "" and heard(swapping) == "You left the sled. 0 of 16 returned."
+}
+
+const perfect_round: Str = embed "long_routes.json"
+
+test "once every garden is visited, empty hands get a hint to the nearest stray keepsake" {
+  tab = arrive_in_a_hurry()
+  tab.store(:local, "notebook", perfect_round)
+  tab.click("Hints")
+  expect tab.texts(css("#hint")) == ["Take the sled"]
+  for _ in 0..3 { follow_hint(tab) }
+
+  // With the anchor left at Home, the hand is empty in a garden that has nothing to take.
+  cross(tab, ["low Ruby"])
+  tab.press_in("Leave the anchor", "enter")
+  cross(tab, ["low Ruby"])
+  expect tab.count(css("#hint .crossing")) == 1
+  follow_hint(tab)
+  expect tab.has_text(css("#hint"), "Take the")
+  expect tab.is_visible("You made the whole round in 16 crossings.")
 }

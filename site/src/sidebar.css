@@ -64,6 +64,16 @@ header p {
   gap: 0.5rem;
 }
 
+.advice {
+  flex-wrap: wrap;
+  row-gap: 0.2rem;
+}
+
+.advice p {
+  width: 100%;
+  margin: 0;
+}
+
 footer {
   margin-top: auto;
 }

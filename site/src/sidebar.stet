@@ -5,6 +5,7 @@ import ./chips { Chips }
 import ./ending
 import ./guide { Guide }
 import ./journey
+import ./names { swap_title }
 import ./routes { Routes }
 import ./rules/muddle { Muddle }
 import ./rules/notebook { world_count }
@@ -68,13 +69,23 @@ view Advice() {
   var wants_hints = false
 
   <div class="advice" role="status">
-    if journey.book.way_onward() is some(way) {
+    if journey.book.finished_in is some(count) {
+      <p>"You made the whole round in {count} crossings."</p>
+    } else if journey.book.is_full() {
+      <p>"That's every garden. Now find your way home."</p>
+    }
+    if journey.book.hint() is some(hint) {
       <label><input type="checkbox" role="switch" checked={edit @wants_hints}/>"Hints"</label>
-      if @wants_hints { <span id="hint">"Try " <Chips openings={way}/></span> }
-    } else if journey.book.finished_in is some(count) {
-      "You made the whole round in {count} crossings."
-    } else {
-      "That's every garden. Now find your way home."
+      if @wants_hints {
+        <span id="hint">
+          match hint {
+            :go(way) => {
+              "Try " <Chips openings={way}/>
+            }
+            :swap => "{swap_title(journey.muddle, journey.here)}"
+          }
+        </span>
+      }
     }
   </div>
 }

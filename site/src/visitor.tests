@@ -102,3 +102,13 @@ pub fn lying_on_card(tab: BrowserTab, name: Str) -> Text {
   at = tab.texts(css(".entries h3")).find(name) else panic("{name} has no card")
   tab.texts(css(".entries .lying"))[at]
 }
+
+// Does what the hint says: all of its crossings, or else the swap.
+pub fn follow_hint(tab: BrowserTab) {
+  way = tab.texts(css("#hint .crossing"))
+  if way.is_empty() {
+    tab.press_in(tab.texts(css("#hint"))[0], "enter")
+  } else {
+    cross(tab, way.map(it => it[..]))
+  }
+}
