@@ -1,7 +1,7 @@
 import widgets/dialog
 import widgets/toasts
 import widgets/tooltips
-import ./ending { Ending }
+import ./ending { Ending, Tidied }
 import ./journey
 import ./keys
 import ./names { motto_of, name_of }
@@ -46,7 +46,9 @@ view Page() {
       <Trail/>
     </main>
     <Sidebar/>
-    if journey.is_celebrating
+    if journey.is_admiring {
+      <Tidied/>
+    } else if journey.is_celebrating
         and journey.here == :home
         and wanderer.is_at_rest
         and journey.book.finished_in is some(count) {

@@ -21,6 +21,22 @@ li {
   text-align: center;
 }
 
+dl {
+  display: flex;
+  flex-wrap: wrap;
+  gap: 0.6rem 2.2rem;
+  margin: 1rem 0 1.4rem;
+}
+
+dt {
+  color: var(--faded-ink);
+}
+
+dd {
+  margin: 0;
+  font: 700 1.5rem var(--font-heading);
+}
+
 footer {
   display: flex;
   flex-wrap: wrap;

@@ -1,4 +1,5 @@
-// The welcome home, once every world has been visited.
+// The two endings: the welcome home once every world has been visited, and the last keepsake's
+// return.
 import widgets/dialog
 import ./journey
 import ./keys
@@ -27,17 +28,64 @@ pub view Ending(crossing_count: Int) {
     </ol>
     <footer>
       <button on.click={start_again()}>"Start a new notebook"</button>
-      // Space may still be held from the last glide, and its repeats would press this.
-      <button
-        class="primary"
-        autofocus
-        on.click={journey.end_celebration()}
-        on.keydown.space={if event.repeat { event.prevent_default() }}
-      >
-        "Keep wandering"
-      </button>
+      <KeepWandering on.press={journey.end_celebration()}/>
     </footer>
   </dialog.Dialog>
+}
+
+pub view Tidied() {
+  task stand_still { keys.release_all() }
+
+  <dialog.Dialog
+    class="ending"
+    aria-label="Everything in its place"
+    on.close={journey.stop_admiring()}
+  >
+    <h2>"Everything in its place"</h2>
+    <p>"All sixteen keepsakes are back in their own gardens."</p>
+    <dl>
+      <div><dt>"Crossings"</dt><dd>{journey.muddle.count else 0}</dd></div>
+      <div><dt>"Perfect count"</dt><dd>{journey.muddle.perfect_count}</dd></div>
+      if journey.book.best is some(best) {
+        <div><dt>"Your best"</dt><dd>"{best} over perfect"</dd></div>
+      }
+    </dl>
+    <footer>
+      <button on.click={muddle_again()}>"Muddle them again"</button>
+      <KeepWandering on.press={journey.stop_admiring()}/>
+    </footer>
+  </dialog.Dialog>
+}
+
+// Space may still be held from the last glide or swap, and its repeats would press this.
+view KeepWandering(on.press) {
+  <button
+    class="primary"
+    autofocus
+    on.click={on.press()}
+    on.keydown.space={if event.repeat { event.prevent_default() }}
+  >
+    "Keep wandering"
+  </button>
+}
+
+// It only asks if there's a muddle under way to lose.
+pub action muddle_again() {
+  skip if running
+
+  if journey.muddle.count is not none and not journey.muddle.is_finished() {
+    detail = "The keepsakes that you've returned will be muddled too, and their count starts over."
+    if not await dialog.confirm(
+      "Give up this muddle?",
+      detail: detail,
+      accept: "Give it up",
+      is_destructive: true,
+    ) {
+      return
+    }
+  }
+
+  journey.muddle_again()
 }
 
 pub action start_again() {

@@ -16,8 +16,11 @@ pub live muddle = @book.muddle
 // Whether the round has just been finished, in this tab.
 pub var is_celebrating = false
 
-// What a screen reader is told of this tab's latest swap.
-pub var last_swap = ""
+// Whether the last keepsake has just been returned, in this tab.
+pub var is_admiring = false
+
+// What a screen reader is told of this tab's latest swap or new muddle.
+pub var announcement = ""
 
 // Text that can't be read stays saved until the first change, so a reload has to know this too.
 live is_message_dismissed = storage.slot("notebook.dismissed", false, shows_notice: false)
@@ -36,7 +39,8 @@ task tell_of_new_notebook {
 // This tab's plans may now start from the wrong world, and its last swap is old news.
 fn hear_other_tab() {
   wanderer.stop()
-  @last_swap = ""
+  @announcement = ""
+  if not @muddle.is_finished() { @is_admiring = false }
 }
 
 // The unreadable text has been replaced, so the next that turns up gets its own message.
@@ -55,14 +59,25 @@ pub fn cross(openings: [Opening]) {
 pub fn swap() {
   if not @saved.change(it => it.swap()) { return }
   forget_dismissal()
-  @last_swap = names.swap_report(@muddle, @here)
+  @announcement = names.swap_report(@muddle, @here)
+  @is_admiring = @muddle.is_finished()
 }
+
+pub fn muddle_again() {
+  seed = Random.bytes(8).load_le64(0)
+  @saved.change(it => it.muddle_again(seed))
+  @announcement = "The keepsakes are muddled again. The perfect count is {@muddle.perfect_count}."
+  @is_admiring = false
+}
+
+pub fn stop_admiring() { @is_admiring = false }
 
 pub fn end_celebration() { @is_celebrating = false }
 
 pub fn start_again() {
   @saved.change(it => it.start_again())
-  @last_swap = ""
+  @announcement = ""
   @is_celebrating = false
+  @is_admiring = false
   wanderer.return_to_start()
 }

@@ -31,6 +31,6 @@ pub view Satchel() {
     >
       {swap_title(journey.muddle, journey.here)}
     </button>
-    <p id="swapped" class="sr-only" role="status">{journey.last_swap}</p>
+    <p id="swapped" class="sr-only" role="status">{journey.announcement}</p>
   </section>
 }

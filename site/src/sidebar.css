@@ -57,7 +57,7 @@ header p {
   filter: brightness(0.92);
 }
 
-.advice, #hint {
+.advice, #hint, .encore {
   display: flex;
   align-items: center;
   justify-content: space-between;

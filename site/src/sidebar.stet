@@ -33,6 +33,12 @@ pub view Sidebar() {
     <Satchel/>
     <Advice/>
     <Openings/>
+    if journey.book.best is some(best) {
+      <div class="encore">
+        <span id="best">"Your best: {best} over perfect"</span>
+        <button class="small" on.click={ending.muddle_again()}>"Muddle them again"</button>
+      </div>
+    }
     <tabs.Tabs
       id="notebook"
       aria-label="Notebook pages"
