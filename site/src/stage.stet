@@ -49,6 +49,7 @@ fn animate(canvas: HTMLCanvasElement) {
     scene = picture.Scene {
       camera: Camera(wanderer.pose, F64(canvas.width), F64(canvas.height)),
       here: journey.here,
+      muddle: journey.muddle,
       seconds: if reduced_motion.matches { 0.0 } else { last_frame / 1000.0 },
     }
 

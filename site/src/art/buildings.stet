@@ -60,3 +60,14 @@ pub fn pavilion(edit d: Drawing) {
   block(edit d, 0.0, 4.0, 84.0, 4.0)
   block(edit d, 0.0, 55.0, 84.0, 8.0)
 }
+
+pub fn pedestal(edit d: Drawing) {
+  d.ink(:body)
+  block(edit d, 0.0, 0.0, 84.0, 90.0)
+  d.ink(:light)
+  for x in [-30.0, -10.0, 10.0] { block(edit d, x, 14.0, 14.0, 66.0) }
+  block(edit d, 0.0, 0.0, 120.0, 14.0)
+  block(edit d, 0.0, 76.0, 108.0, 12.0)
+  d.ink(:shade)
+  block(edit d, 0.0, 86.0, 136.0, 14.0)
+}

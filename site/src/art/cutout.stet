@@ -1,13 +1,15 @@
 // A drawing in one world's colors. Filling thousands of curved outlines for each frame is slow, so
 // a cutout keeps prints of itself at a few sizes, and only the nearest are filled afresh.
 import browser
+import ../rules/keepsakes { Keepsake }
 import ../rules/panes { Rect }
 import ../rules/worlds { World }
 import ./color { Color, css, mix }
+import ./curios
 import ./drawing { Drawing, Ink }
 import ./layout { Role }
 import ./palettes { palette_of }
-import ./plantings { species_of }
+import ./plantings { Species, species_of }
 
 // In pixels to one of the drawing's units.
 const print_scales = [0.12, 0.25, 0.5, 1.0, 2.0, 3.5]
@@ -22,16 +24,26 @@ pub type Cutout {
 
 pub fn Cutout.new(world: World, role: Role, variant: Int) -> Cutout {
   species = species_of(world, role)
-  var sketch = Drawing(variant)
-  species.draw(edit sketch)
   haze = if role is :tree | :other_tree { 0.2 * F64(variant) } else { 0.0 }
   var inks = species.inks.map(ink => mix(ink, palette_of(world).horizon, haze))
   if species.blooms.get(variant) is some(bloom) { inks[Int(Ink.accent)] = bloom }
+  cut_out(species, inks, variant, is_penciled: world == :paper)
+}
+
+// Its pencil line sets it off from whatever is behind it.
+pub fn Cutout.of_keepsake(keepsake: Keepsake) -> Cutout {
+  species = curios.species_of(keepsake)
+  cut_out(species, species.inks, 0, is_penciled: true)
+}
+
+fn cut_out(species: Species, inks: [Color], variant: Int, is_penciled: Bool = false) -> Cutout {
+  var sketch = Drawing(variant)
+  species.draw(edit sketch)
   Cutout {
     layers: sketch.layers.map(layer => (ink_style(inks, layer.ink), Path2D(layer.outline))),
     size: species.size,
     extent: sketch.extent,
-    is_penciled: world == :paper,
+    is_penciled,
     prints: print_scales.map(_ => none),
   }
 }

@@ -1,6 +1,7 @@
 // Where everything stands. The worlds share one layout, and differ in what fills each place.
 import math { tau }
 import random { Rng }
+import ../rules/pedestal
 import ../rules/space { Vec }
 import ./ground { bed_centers, bed_radius }
 
@@ -15,6 +16,9 @@ pub type Role =
   | pavilion
   | cloud
   | flier
+  | glory
+  | pedestal
+  | keepsake
 
 // Each role has this many drawings. For trees they're also the rows, which get hazier.
 pub const variant_count = 3
@@ -25,7 +29,7 @@ pub const props = lay_out()
 
 fn lay_out() -> List<Prop> {
   var rng = random.new(11)
-  landmarks() + woods(edit rng) + borders(edit rng) + heavens(edit rng)
+  landmarks() + woods(edit rng) + borders(edit rng) + heavens(edit rng) + display()
 }
 
 fn vary(edit rng: Rng, low: F64, high: F64) -> F64 { low + (high - low) * rng.float() }
@@ -36,6 +40,15 @@ fn landmarks() -> List<Prop> {
     (role, height) = [(Role.pavilion, 11.0), (Role.cottage, 10.5), (Role.tower, 24.0)][i % 3]
     Prop { role, variant: 0, foot: Vec.polar(F64(i) * tau / 6.0, 52.0, 0.0), height }
   })
+}
+
+// These are all at one depth, so they're painted in this order.
+fn display() -> List<Prop> {
+  [
+    Prop { role: :glory, variant: 0, foot: pedestal.top, height: pedestal.keepsake_height },
+    Prop { role: :pedestal, variant: 0, foot: pedestal.foot, height: pedestal.height },
+    Prop { role: :keepsake, variant: 0, foot: pedestal.top, height: pedestal.keepsake_height },
+  ]
 }
 
 fn woods(edit rng: Rng) -> List<Prop> {

@@ -1,6 +1,7 @@
 // Paints a whole frame: each world in its own pane, and then the hoops.
 import browser
 import ../rules/camera { Camera, Pose }
+import ../rules/muddle { Muddle }
 import ../rules/panes { Pane }
 import ../rules/space { Vec }
 import ../rules/worlds { World }
@@ -14,10 +15,10 @@ import ./weather
 var cutouts = Cutouts()
 
 // `seconds` drives the wind and the weather.
-pub data Scene { camera: Camera, here: World, seconds: F64 }
+pub data Scene { camera: Camera, here: World, muddle: Muddle, seconds: F64 }
 
 pub fn paint(pen: CanvasRenderingContext2D, scene: Scene) {
-  Scene { camera, here, seconds } = scene
+  Scene { camera, here, muddle, seconds } = scene
   plan = ground.Plan(camera)
   seen = scenery.sightings(camera, seconds)
   beyond = seen.filter(it => not it.is_before_hoops)
@@ -27,21 +28,21 @@ pub fn paint(pen: CanvasRenderingContext2D, scene: Scene) {
     // Clipping is slow, and the other panes will cover whatever the largest spills.
     if number > 0 { clip_to(pen, pane) }
     paint_land(pen, camera, pane, plan)
-    @cutouts.paint(pen, pane, beyond)
+    @cutouts.paint(pen, pane, beyond, muddle)
     weather.paint(pen, camera, pane, seconds)
     pen.restore()
   }
 
   rims.paint(pen, camera)
-  @cutouts.paint(pen, whole_picture(camera, here), seen.filter(it => it.is_before_hoops))
+  @cutouts.paint(pen, whole_picture(camera, here), seen.filter(it => it.is_before_hoops), muddle)
 }
 
-// A view up the path to the cottage, with the hoops behind the eye.
+// A view up the path to the cottage, with the hoops and the pedestal behind the eye.
 pub fn paint_postcard(pen: CanvasRenderingContext2D, world: World, width: F64, height: F64) {
   camera = Camera(Pose { eye: Vec.polar(1.0, 10.0, 3.0), heading: 1.05, tilt: 0.24 }, width, height)
   pane = whole_picture(camera, world)
   paint_land(pen, camera, pane, ground.Plan(camera))
-  @cutouts.paint(pen, pane, scenery.sightings(camera, 0.0))
+  @cutouts.paint(pen, pane, scenery.sightings(camera, 0.0), Muddle.first())
 }
 
 fn paint_land(pen: CanvasRenderingContext2D, camera: Camera, pane: Pane, plan: ground.Plan) {

@@ -1,6 +1,12 @@
+import json
 import random
 import test_tabs { BrowserTab, TestColor, wait }
 import ../rules/course { Course }
+import ../rules/hoops
+import ../rules/muddle { Muddle }
+import ../rules/notebook { Notebook }
+import ../rules/pedestal
+import ../rules/space { Vec }
 import ../rules/walking
 import ../rules/worlds { Opening, low }
 import ../visitor { arrive, arrive_in_a_hurry, drag, garden, put_in, wheel }
@@ -225,4 +231,94 @@ test "a plant that stands in front of an opening is of the wanderer's own world"
   pose = move(tab, 220, -2)
   put_in(tab, :sunflowers)
   expect compare(tab, pose, :sunflowers).has((:sunflowers, :plant_in_front))
+}
+
+// Expects the canvas to agree with the tracer all over the pedestal and the air above it. Returns
+// the parts of the display that were found there, with their worlds.
+fn compare_display(tab: BrowserTab, pose: Pose, here: World, muddle: Muddle) -> Set<(World, Part)> {
+  box = tab.bounding_box(garden())
+  plain = Tracer(Camera(pose, box.width, box.height), here, 0.0, muddle: muddle)
+  foot = plain.camera.project(pedestal.foot)
+  var places = List<(F64, F64)>()
+  for across in -48..=48 {
+    for up in 28..170 {
+      x = (foot.x + 0.01 * F64(across) * foot.scale).floor() + 0.5
+      places.push((x, (foot.y - 0.01 * F64(up) * foot.scale).floor() + 0.5))
+    }
+  }
+
+  var rng = random.new(0)
+  rng.shuffle(edit places)
+  var found = Set<(World, Part)>()
+  for number, (x, y) in places {
+    // Few pixels of a thin keepsake are clear of its edges, so the search goes on until one is.
+    if number >= 200 {
+      if found.any(it => it.1 == :keepsake) { break }
+      if plain.behind_weather(x, y)?.part != :keepsake { continue }
+    }
+
+    dot = plain.pixel(x, y) else continue
+    expect is_close(tab.color_at(garden(), x, y), dot.color)
+    if dot.part is :pedestal | :keepsake | :glory { found.add((dot.world, dot.part)) }
+  }
+
+  found
+}
+
+// Goes in among the hoops from the far side, so that an opening shows the pedestal from close by.
+// Returns the pose, and the openings in between.
+fn face_pedestal(tab: BrowserTab) -> (Pose, List<Opening>) {
+  var pose = walking.start
+  _ = walking.circle(edit pose, drag(tab, 240))
+  _ = walking.circle(edit pose, drag(tab, 240))
+  _ = walking.walk(edit pose, 20.0, 0.0)
+  wheel(tab, 20)
+  tab.set_frame_rate(30)
+  tab.resize(1860, 1500)
+  (pose, hoops.crossings(pose.eye, pedestal.top))
+}
+
+test "each world's keepsake shows on its pedestal, in person at the start and through an opening" {
+  set_time_limit(240s)
+  tab = arrive_in_a_hurry()
+  is_in_person = each(true, false)
+  if is_in_person { look_closely(tab) }
+  (pose, way) = if is_in_person { (walking.start, List<Opening>()) } else { face_pedestal(tab) }
+  expect way.is_empty() == is_in_person
+  for here in World.all {
+    put_in(tab, here)
+    shown = here.follow(way)
+    found = compare_display(tab, pose, here, Muddle.first())
+    expect found.has((shown, :keepsake)) and found.all(it => it.0 == shown and it.1 != :glory)
+  }
+}
+
+test "an opening follows the swaps, and shows a pedestal that's empty, changed or celebrated" {
+  set_time_limit(120s)
+  tab = arrive_in_a_hurry()
+  (pose, way) = face_pedestal(tab)
+
+  // The sled goes back to Snowfall, and the anchor to Overgrown in place of the drum.
+  var book = Notebook()
+  for world in [World.home, :snow, :jungle] {
+    for opening in book.here().route_to(world) { book.cross(opening) }
+    _ = book.swap()
+  }
+
+  for (shown, has_keepsake, has_glory) in [
+    (World.home, false, false),
+    (World.snow, true, true),
+    (World.jungle, true, false),
+  ] {
+    here = shown.follow(way.reversed())
+    put_in(tab, here)
+    for opening in book.here().route_to(here) { book.cross(opening) }
+
+    // Nothing but the muddle changes here, and that has to be enough for a repaint.
+    tab.store(:local, "notebook", json.encode(book))
+    wait(250ms)
+    found = compare_display(tab, pose, here, book.muddle)
+    expect found.has((shown, :pedestal))
+    expect found.has((shown, :keepsake)) == has_keepsake and found.has((shown, :glory)) == has_glory
+  }
 }

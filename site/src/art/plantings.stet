@@ -13,7 +13,7 @@ import ./wonders
 // If there are `blooms`, each variant takes one of them as its accent color.
 pub data Species { draw: fn(edit Drawing), inks: Inks, size: F64, blooms: List<Color> }
 
-fn Species.new(
+pub fn Species.new(
   take draw: fn(edit Drawing),
   colors: Inks,
   size: F64 = 1.0,
@@ -33,8 +33,13 @@ pub table species_of(world: World, role: Role) -> Species {
   _ | :cottage    => Species(buildings.cottage, inks.masonry(world))
   _ | :tower      => Species(buildings.tower, inks.masonry(world))
   _ | :pavilion   => Species(buildings.pavilion, inks.masonry(world))
+  _ | :pedestal   => Species(buildings.pedestal, inks.masonry(world))
+  _ | :glory      => Species(wonders.glory, golden)
+  // Which one stands there depends on the muddle, so curios.stet has these.
+  _ | :keepsake   => Species(fliers.nothing, golden)
 }
 
+const golden: Inks = [0x2fb3b0, 0xf0a020, 0xffc928, 0xfff3c4, 0xe8475f]
 const bright: [Color; 3] = [0xf2665a, 0xffd84d, 0xfdf6ff]
 const festive: [Color; 3] = [0xe8475f, 0x2fb3b0, 0x7a5ce0]
 const luminous: [Color; 3] = [0x5ff5d6, 0xffe27a, 0x8fb4ff]

@@ -1,6 +1,8 @@
-// Paints the plants, buildings and clouds, as flat cutouts that always face the eye.
+// Paints the plants, buildings, clouds and keepsakes, as flat cutouts that always face the eye.
 import browser
 import ../rules/camera { Camera }
+import ../rules/keepsakes { Keepsake }
+import ../rules/muddle { Muddle }
 import ../rules/panes { Pane }
 import ../rules/space { Vec }
 import ../rules/worlds { World }
@@ -8,12 +10,13 @@ import ./cutout { Cutout, Stance }
 import ./layout { Prop, Role, variant_count }
 
 // The cutouts, by world and then by `slot`. A world's are made when it's first seen.
-pub type Cutouts { by_world: Map<World, List<Cutout>> }
+pub type Cutouts { by_world: Map<World, List<Cutout>>, keepsakes: Map<Keepsake, Cutout> }
 
-pub fn Cutouts.new() -> Cutouts { Cutouts { by_world: Map() } }
+pub fn Cutouts.new() -> Cutouts { Cutouts { by_world: Map(), keepsakes: Map() } }
 
 // A prop as one camera sees it.
 pub data Sighting {
+  role: Role,
   slot: Int,
   stance: Stance,
   reflection: Stance,
@@ -34,6 +37,7 @@ pub fn sightings(camera: Camera, seconds: F64) -> List<Sighting> {
     if spot.x < -3.0 * height or spot.x > camera.width + 3.0 * height { continue }
     lean = sway(prop.role) * (seconds * 1.3 + foot.x * 0.4 + foot.y * 0.3).sin()
     seen.push(Sighting {
+      role: prop.role,
       slot: Int(prop.role) * variant_count + prop.variant,
       stance: Stance { x: spot.x, y: spot.y, height, lean },
       reflection: Stance {
@@ -63,17 +67,45 @@ fn drifted(prop: Prop, seconds: F64) -> Vec {
   Vec.polar(prop.foot.bearing() + seconds * 0.9 / radius, radius, prop.foot.z + bob)
 }
 
-pub fn Cutouts.paint(edit self, pen: CanvasRenderingContext2D, pane: Pane, seen: [Sighting]) {
+pub fn Cutouts.paint(
+  edit self,
+  pen: CanvasRenderingContext2D,
+  pane: Pane,
+  seen: [Sighting],
+  muddle: Muddle,
+) {
   if not @by_world.has(pane.world) { @by_world[pane.world] = cut_out_all(pane.world) }
-  edit cutouts = @by_world.get_or_insert(pane.world, [])
   if pane.world is :flood | :crystal {
     pen.global_alpha = 0.3
-    for it in seen { cutouts[it.slot].paint(pen, it.reflection, pane.bounds) }
+    @paint_each(pen, pane, seen, muddle, is_reflected: true)
     pen.global_alpha = 1
   }
 
-  for it in seen { cutouts[it.slot].paint(pen, it.stance, pane.bounds) }
+  @paint_each(pen, pane, seen, muddle)
   pen.reset_transform()
+}
+
+fn Cutouts.paint_each(
+  edit self,
+  pen: CanvasRenderingContext2D,
+  pane: Pane,
+  seen: [Sighting],
+  muddle: Muddle,
+  is_reflected: Bool = false,
+) {
+  edit cutouts = @by_world.get_or_insert(pane.world, [])
+  for it in seen {
+    stance = if is_reflected { it.reflection } else { it.stance }
+    match it.role {
+      :keepsake => if muddle.lying_in(pane.world) is some(keepsake) {
+        @keepsakes
+          .get_or_insert_by(keepsake, () => Cutout.of_keepsake(keepsake))
+          .paint(pen, stance, pane.bounds)
+      }
+      :glory if not muddle.is_tidy(pane.world) => {}
+      else => cutouts[it.slot].paint(pen, stance, pane.bounds)
+    }
+  }
 }
 
 fn cut_out_all(world: World) -> List<Cutout> {

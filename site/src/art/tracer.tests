@@ -4,9 +4,11 @@
 // `is_before_hoops`.
 import ../rules/camera { Camera }
 import ../rules/hoops
+import ../rules/muddle { Muddle }
 import ../rules/panes { Rect }
 import ../rules/worlds { World }
 import ./color { Color, mix }
+import ./curios
 import ./cutout
 import ./drawing { Drawing, Extent, Ink, Point, fills, polygons_of }
 import ./ground { ground_along }
@@ -18,7 +20,7 @@ import ./sky { backdrop_at, has_stars, star_squares }
 import ./weather { Fleck, flecks_of }
 
 // A plant that stands in front of an opening isn't of the world that shows round it.
-pub type Part = sky | hill | sun | earth | star | ground | plant | plant_in_front | weather
+pub type Part = sky | hill | sun | earth | star | ground | plant | plant_in_front | weather | pedestal | keepsake | glory
 
 // `patch` tells apart the surfaces of one part.
 pub data Dot { world: World, part: Part, patch: (Int, Int), color: Color }
@@ -37,10 +39,10 @@ pub type Tracer {
   pub readonly flecks: List<List<Fleck>>,
 }
 
-pub fn Tracer.new(camera: Camera, here: World, seconds: F64) -> Tracer {
+pub fn Tracer.new(camera: Camera, here: World, seconds: F64, muddle: Muddle = Muddle.first()) -> Tracer {
   figures = World.all.map(
     world => Role.all.flat_map(
-      role => List.filled_by(variant_count, variant => figure_of(world, role, variant))
+      role => List.filled_by(variant_count, variant => figure_of(world, role, variant, muddle))
     )
   )
   props = scenery.sightings(camera, seconds).reversed()
@@ -48,10 +50,11 @@ pub fn Tracer.new(camera: Camera, here: World, seconds: F64) -> Tracer {
   Tracer { camera, here, props, stars: star_squares(camera), figures, flecks }
 }
 
-fn figure_of(world: World, role: Role, variant: Int) -> Figure {
-  species = species_of(world, role)
+fn figure_of(world: World, role: Role, variant: Int, muddle: Muddle) -> Figure {
+  lying = muddle.lying_in(world)
+  species = if role == :keepsake and lying is some(it) { curios.species_of(it) } else { species_of(world, role) }
   var sketch = Drawing(variant)
-  species.draw(edit sketch)
+  if role != :glory or lying?.garden == world { species.draw(edit sketch) }
   haze = if role is :tree | :other_tree { 0.2 * F64(variant) } else { 0.0 }
   leaves = sketch.layers.map(layer => Leaf {
     polygons: polygons_of(layer.outline),
@@ -75,7 +78,13 @@ pub fn Tracer.behind_weather(self, x: F64, y: F64) -> Dot? {
     world = @here.follow(hoops.crossings(eye, eye.plus(ray.times(prop.depth))))
     figure = @figures[Int(world)][prop.slot]
     if figure.leaf_at(prop.stance, x, y) is some(at) {
-      part: Part = if world == @world_at(x, y) { :plant } else { :plant_in_front }
+      part: Part = match prop.role {
+        :pedestal => :pedestal
+        :keepsake => :keepsake
+        :glory => :glory
+        else => if world == @world_at(x, y) { :plant } else { :plant_in_front }
+      }
+
       return Dot { world, part, patch: (number, at), color: try figure.color_of(at) }
     }
 
@@ -127,8 +136,9 @@ pub fn Tracer.pixel(self, x: F64, y: F64) -> Dot? {
   if @is_near_rim(x, y) { return none }
   var dot = try @behind_weather(x, y)
 
-  // In The Sketch an edge is wider, by its pencil line.
-  reach = if dot.world == :paper { 4 } else { 2 }
+  // In The Sketch and round a keepsake an edge is wider, by its pencil line.
+  is_by_keepsake = @props.any(it => it.role == :keepsake and (x - it.stance.x).abs() < 0.6 * it.stance.height and -0.1 < (it.stance.y - y) / it.stance.height < 1.1)
+  reach = if dot.world == :paper or is_by_keepsake { 4 } else { 2 }
   for across in -reach..=reach {
     for down in -reach..=reach {
       near = try @behind_weather(x + 0.8 * F64(across), y + 0.8 * F64(down))
@@ -155,7 +165,7 @@ pub fn Tracer.pixel(self, x: F64, y: F64) -> Dot? {
     }
 
     // The page paints some of the plants on the lawn over the weather, and some under it.
-    if dot.part is :plant | :plant_in_front and @props[dot.patch.0].depth < 30.0 { return none }
+    if dot.part is :plant | :plant_in_front | :pedestal | :keepsake | :glory and @props[dot.patch.0].depth < 30.0 { return none }
     dot = Dot { ..dot, part: :weather, color: mix(dot.color, fleck.color, fleck.opacity) }
   }
 

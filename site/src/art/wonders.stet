@@ -68,3 +68,16 @@ pub fn lamp_post(edit d: Drawing) {
   d.limb((0.0, 0.0), (0.0, 80.0), 2.0, 1.2)
   d.lamps([(0.0, 84.0)], 8.0)
 }
+
+// The sunburst and confetti behind a keepsake that has been returned.
+pub fn glory(edit d: Drawing) {
+  middle = (0.0, 48.0)
+  d.ink(:body)
+  for i in -5..=5 { d.limb(middle, toward(middle, F64(i) * 0.42, 74.0), 24.0, 0.0) }
+  d.ink(:light)
+  d.disc(middle, 46.0)
+  for i in -5..5 {
+    d.ink(if i % 2 == 0 { :accent } else { :stem })
+    d.disc(toward(middle, (F64(i) + 0.5) * 0.42, 72.0), 4.5)
+  }
+}
