@@ -5,11 +5,12 @@ import widgets/toasts
 import ./art/picture
 import ./journey
 import ./keys
-import ./names { name_of }
+import ./names { name_of, swap_title, what_lies_in }
 import ./resolution { Resolution }
 import ./chips { Chips }
 import ./rules/camera { Camera }
 import ./rules/hoops
+import ./rules/pedestal
 import ./wanderer
 
 // A hidden tab gets no frames, and shouldn't leap ahead when it's shown again.
@@ -37,6 +38,12 @@ live aimed_at: (F64, F64)? = match @aim {
 }
 
 live in_sight = if @aimed_at is some((x, y)) { hoops.sight(@lens.eye, @lens.ray(x, y)) } else { [] }
+
+live is_aimed_at_pedestal = @aimed_at is some(pixel) and shows_pedestal(pixel)
+
+fn shows_pedestal(pixel: (F64, F64)) -> Bool {
+  pedestal.is_at(@lens, pixel.0, pixel.1, journey.muddle, journey.here)
+}
 
 fn animate(canvas: HTMLCanvasElement) {
   pen = canvas.get_context("2d", alpha: false) else return
@@ -94,13 +101,13 @@ fn open_menu(event: PointerEvent) {
 fn click(event: PointerEvent) {
   // The second half of a double click would undo whatever the first had begun, even on a button
   // that has since moved away.
-  if @was_tap and event.click_count < 2 { travel((event.x, event.y)) }
+  if @was_tap and event.click_count < 2 { choose((event.x, event.y)) }
 }
 
 fn press(event: KeyEvent) {
   if event.repeat { return }
   @aim = :keyboard
-  travel(@middle)
+  choose(@middle)
 }
 
 // A click or a tap brings the focus too, but then the keyboard isn't aiming.
@@ -108,8 +115,10 @@ fn take_focus() {
   if document.query_selector("#garden:focus-visible") is not none { @aim = :keyboard }
 }
 
-fn travel(pixel: (F64, F64)) {
-  if not wanderer.go_toward(@lens.ray(pixel.0, pixel.1)) {
+fn choose(pixel: (F64, F64)) {
+  if shows_pedestal(pixel) {
+    wanderer.swap()
+  } else if not wanderer.go_toward(@lens.ray(pixel.0, pixel.1)) {
     toasts.show("There's no way there. Choose a view inside a hoop, or some open ground.")
   }
 }
@@ -122,7 +131,9 @@ fn turn_wheel(event: PointerEvent) {
 pub view Stage() {
   <canvas
     id="garden"
-    class.inviting={not @in_sight.is_empty()}
+    class.inviting={
+      if @is_aimed_at_pedestal { wanderer.can_swap } else { not @in_sight.is_empty() }
+    }
     role="button"
     tabindex="0"
     aria-label="Three linked hoops, seen from {name_of(journey.here)}. Enter or Space goes to what's in the middle."
@@ -140,14 +151,16 @@ pub view Stage() {
     on.keydown.space.prevent={press(event)}
     on.wheel={turn_wheel(event)}
   ></canvas>
-  if @aimed_at is some((x, y)) and not @in_sight.is_empty() and not wanderer.is_gliding {
-    <SightLabel x={x} y={y}/>
+  if @aimed_at is some((x, y)) and not wanderer.is_gliding {
+    if @is_aimed_at_pedestal {
+      if wanderer.is_at_rest { <Label x={x} y={y}><PedestalWords/></Label> }
+    } else if not @in_sight.is_empty() {
+      <Label x={x} y={y}><SightWords/></Label>
+    }
   }
 }
 
-view SightLabel(x: F64, y: F64) {
-  live world = journey.here.follow(@in_sight)
-
+view Label(x: F64, y: F64, children: view()) {
   <div
     class="sight slip"
     class.below={y < 90.0}
@@ -155,10 +168,26 @@ view SightLabel(x: F64, y: F64) {
     style.--room-right="{@size.0 - x}px"
     style.top="{y}px"
   >
-    <p>
-      <strong>{name_of(@world)}</strong>
-      if not journey.book.has_visited(@world) { <em>" not yet visited"</em> }
-    </p>
-    <Chips openings={@in_sight}/>
+    children()
   </div>
+}
+
+view PedestalWords() {
+  <strong>
+    if wanderer.can_swap {
+      {swap_title(journey.muddle, journey.here)}
+    } else {
+      {what_lies_in(journey.muddle, journey.here)}
+    }
+  </strong>
+}
+
+view SightWords() {
+  live world = journey.here.follow(@in_sight)
+
+  <p>
+    <strong>{name_of(@world)}</strong>
+    if not journey.book.has_visited(@world) { <em>" not yet visited"</em> }
+  </p>
+  <Chips openings={@in_sight}/>
 }

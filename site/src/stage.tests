@@ -1,7 +1,13 @@
 import test_tabs { BrowserTab, TestColor, css, wait }
+import ./rules/camera { Camera, Pose }
+import ./rules/pedestal
+import ./rules/pilot
+import ./rules/space { Vec }
+import ./rules/walking
+import ./rules/worlds { low }
 import ./visitor {
-  arrive, arrive_in_a_hurry, click_at, garden, here, hold, pixel, point, put_in, settle, tally,
-  wheel,
+  cross, satchel, arrive, arrive_in_a_hurry, click_at, garden, here, hold, pixel, point, put_in,
+  settle, tally, wheel,
 }
 
 with test_tabs
@@ -420,4 +426,85 @@ test "however a press ends, the mouse then only aims, and a click goes where the
   click_at(tab, -0.275, 0.22)
   settle(tab)
   expect here(tab) == "Snowfall"
+}
+
+// Where the pedestal shows at some height above the ground, measured as for `point`.
+fn pedestal_from(pose: Pose, height: F64) -> (F64, F64) {
+  spot = Camera(pose, 460.0, 420.0).project(Vec { ..pedestal.foot, z: height })
+  ((spot.x - 230.0) / 420.0, spot.y / 420.0 - 0.5)
+}
+
+fn label_at(tab: BrowserTab, place: (F64, F64)) -> List<Text> {
+  point(tab, place.0, place.1)
+  tab.texts(css(".sight"))
+}
+
+test "a click on the pedestal swaps, but through an opening it's just part of the view" {
+  set_time_limit(120s)
+  tab = arrive_in_a_hurry()
+  (column, sled) = (pedestal_from(walking.start, 0.5), pedestal_from(walking.start, 1.0))
+  expect label_at(tab, column) == ["Take the sled"] and label_at(tab, sled) == ["Take the sled"]
+  clicked = each(column, sled)
+  click_at(tab, clicked.0, clicked.1)
+  wait(1s)
+  expect satchel(tab)[2..]
+    == ["The pedestal is empty.", "You hold the sled, which belongs in Snowfall."]
+
+  // It's still in the same place, so the wanderer hasn't moved.
+  expect label_at(tab, column) == ["Leave the sled"] and label_at(tab, sled) == []
+
+  cross(tab, ["low Ruby"])
+  tab.click("Swap the sled for the anchor")
+  path = pilot.through(walking.start, low(:ruby)) else panic("there's a way through")
+  afar = pedestal_from(path[path.size - 1], 0.5)
+  expect label_at(tab, afar) == ["Home low Ruby"]
+  click_at(tab, afar.0, afar.1)
+  settle(tab)
+  expect here(tab) == "Home"
+  expect satchel(tab) == [
+    "1 of 16 returned",
+    "2 crossings, perfect is 30",
+    "The pedestal is empty.",
+    "You hold the anchor, which belongs in The Reef.",
+  ]
+}
+
+test "a click on a returned keepsake does nothing, and doesn't go into the view behind it" {
+  tab = arrive_in_a_hurry()
+  tab.click("Take the sled")
+  cross(tab, ["low Ruby"])
+  tab.click("Swap the sled for the anchor")
+  tab.reload()
+  wait(500ms)
+  sunburst = pedestal_from(walking.start, 1.7)
+  expect label_at(tab, sunburst) == ["The sled is back here"]
+  before = tab.screen()
+  click_at(tab, sunburst.0, sunburst.1)
+  wait(2s)
+  expect tab.screen() == before
+}
+
+test "during a glide the pedestal has no label, and a click on it changes nothing" {
+  tab = arrive_in_a_hurry()
+  column = pedestal_from(walking.start, 0.5)
+  tab.press_in("Go through low Gold", "enter")
+  for _ in 0..2 {
+    expect label_at(tab, column) == []
+    click_at(tab, column.0, column.1)
+    wait(250ms)
+  }
+
+  settle(tab)
+  expect here(tab) == "Overgrown" and satchel(tab)[3] == "Your hands are empty."
+}
+
+test "with the pedestal at the middle of the picture, Enter or Space swaps" {
+  tab = arrive_in_a_hurry()
+  tab.set_frame_rate(20)
+  tab.press("tab")
+  hold(tab, "q", 200ms)
+  hold(tab, "f", 500ms)
+  expect tab.texts(css(".sight")) == ["Take the sled"]
+  tab.press(each("enter", "space"))
+  expect tab.texts(css(".sight")) == ["Leave the sled"]
 }

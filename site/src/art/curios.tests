@@ -1,3 +1,4 @@
+import ../rules/pedestal { reach_of }
 import ./drawing { polygons_of }
 
 fn sketch_of(keepsake: Keepsake) -> Drawing {
@@ -14,6 +15,12 @@ test "each keepsake has a drawing of its own, which stands on the pedestal and f
     shapes = sketch.layers.flat_map(it => polygons_of(it.outline) else panic("an odd shape"))
     points = shapes.flat_map(it => it)
     expect points.all(((x, y)) => x.abs() < sketch.extent.side and y < sketch.extent.top)
+
+    // A click counts all over it, and not far beyond.
+    (side, up) = reach_of(keepsake)
+    expect points.all(((x, y)) => x.abs() <= side * 100.0 and y <= up * 100.0)
+    expect points.any(((x, _)) => x.abs() > side * 100.0 - 9.0)
+    expect points.any(((_, y)) => y > up * 100.0 - 6.0)
     expect points.all(((_, y)) => y > -3.0) and points.any(((_, y)) => y < 4.0)
   }
 }

@@ -1,6 +1,6 @@
 // Paints the plants, buildings, clouds and keepsakes, as flat cutouts that always face the eye.
 import browser
-import ../rules/camera { Camera }
+import ../rules/camera { Camera, nearest_cutout }
 import ../rules/keepsakes { Keepsake }
 import ../rules/muddle { Muddle }
 import ../rules/panes { Pane }
@@ -31,7 +31,7 @@ pub fn sightings(camera: Camera, seconds: F64) -> List<Sighting> {
   for prop in layout.props {
     foot = drifted(prop, seconds)
     depth = camera.depth(foot)
-    if depth < 0.6 { continue }
+    if depth < nearest_cutout { continue }
     spot = camera.project(foot)
     height = prop.height * spot.scale
     if spot.x < -3.0 * height or spot.x > camera.width + 3.0 * height { continue }

@@ -30,6 +30,9 @@ pub data Spot { x: F64, y: F64, scale: F64 }
 // Nothing nearer than this is drawn.
 const near_depth = 0.05
 
+// Nor is a plant or a pedestal that's nearer than this.
+pub const nearest_cutout = 0.6
+
 pub fn Camera.new(pose: Pose, width: F64, height: F64) -> Camera {
   forward = Vec.polar(pose.heading, 1.0, 0.0)
 
