@@ -4,7 +4,7 @@ pub view Guide() {
   <h3>"Getting about"</h3>
   <dl>
     <dt>"Click or tap"</dt>
-    <dd>"Glide into a view, or stroll to a place on the ground"</dd>
+    <dd>"Glide into a view, stroll to a place on the ground, or swap at the pedestal"</dd>
     <dt>"Drag"</dt>
     <dd>"Circle the hoops"</dd>
     <dt>"Scroll or pinch"</dt>
@@ -16,10 +16,20 @@ pub view Guide() {
     <dt><kbd>"R"</kbd><kbd>"F"</kbd></dt>
     <dd>"Look up or down"</dd>
     <dt><kbd>"Enter"</kbd> " or " <kbd>"Space"</kbd></dt>
-    <dd>"With the focus on the picture, go to what's in its middle"</dd>
+    <dd>"With the focus on the picture, do what a click at its middle does"</dd>
     <dt><kbd>"Esc"</kbd></dt>
     <dd>"Stop a glide"</dd>
   </dl>
+  <h3>"The keepsakes"</h3>
+  <p>
+    "Each garden owns a keepsake, and all sixteen are on the wrong pedestals. Take each one back to its garden, where it stays for good."
+  </p>
+  <p>
+    "You can carry one at a time. The swap button exchanges it with what lies here, wherever you stand, and so does a click on this garden's pedestal. Through an opening you can see what lies on another garden's."
+  </p>
+  <p>
+    "Every crossing counts, from your first taking to your last return. For a perfect count, always carry a keepsake straight to its garden, by a shortest way. Hints will show you one. Once they're all back, you can muddle them again."
+  </p>
   <h3>"How the hoops work"</h3>
   <p>
     "No two hoops are linked, yet the three can't be pulled apart. Each is cut by another into a low opening, which you can walk through, and a high one, which takes a glide."

@@ -31,6 +31,7 @@ test "the sled is taken at Home and returned in Snowfall, where it stays" {
   tab.press("enter")
   for page in ["Map", "Guide", "Routes"] {
     tab.click(page)
+    expect tab.is_visible("The keepsakes") == (page == "Guide")
     expect satchel(tab) == [
       "1 of 16 returned",
       "1 crossing, perfect is 30",

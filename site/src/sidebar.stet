@@ -26,7 +26,7 @@ pub view Sidebar() {
     <header>
       <h1>"Three Rings, Many Gardens"</h1>
       <p>
-        "Each view through the hoops is this same spot in another world. Visit all sixteen, and find your way home."
+        "Each view through the hoops is this same spot in another world. Visit all sixteen, find your way home, and take every keepsake back to its own garden."
       </p>
     </header>
     <Tally/>
