@@ -47,7 +47,20 @@ button.small:hover:enabled {
 .half-low { --arrow: "↓" }
 .half-high { --arrow: "↑" }
 
-.toasts { --toasts-inset: auto auto 5rem 1rem }
+/* Toasts keep to the picture and pile upward, clear of the pedestal and the notebook's buttons. */
+.toasts {
+  --toasts-inset: auto 23.5rem 5rem auto;
+
+  max-width: calc(100vw - 24.5rem);
+}
+
+@media (orientation: portrait) {
+  .toasts {
+    --toasts-inset: auto 1rem 53dvh auto;
+
+    max-width: calc(100vw - 2rem);
+  }
+}
 
 .route {
   display: flex;

@@ -26,6 +26,12 @@ main {
   font: italic 0.9rem/1.3 var(--font-heading);
 }
 
+.notices {
+  position: absolute;
+  inset: 3rem 1rem auto auto;
+  max-width: min(22rem, 100% - 2rem);
+}
+
 @media (orientation: portrait) {
   .page {
     grid-template: 62dvh minmax(0, 1fr) / minmax(0, 1fr);

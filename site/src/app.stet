@@ -1,3 +1,4 @@
+import notices
 import widgets/dialog
 import widgets/toasts
 import widgets/tooltips
@@ -44,6 +45,10 @@ view Page() {
         <p>{motto_of(journey.here)}</p>
       </hgroup>
       <Trail/>
+      // Left to themselves, these would cover a phone's buttons, as when a save fails.
+      <div class="notices">
+        <notices.Notices class="slip"/><notices.Notices status class="slip"/>
+      </div>
     </main>
     <Sidebar/>
     if journey.is_admiring {

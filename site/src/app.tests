@@ -158,3 +158,50 @@ test "a save with the sled in two places is unreadable, and a swap ends the mess
   spoil_notebook(tab)
   expect is_told(tab)
 }
+
+test "on a phone the swap button is on the first screen, and no message covers the buttons" {
+  set_time_limit(120s)
+  (width, height, do_all_fit) = each((390, 800, true), (360, 640, false), (667, 375, true))
+  tab = arrive_with_unreadable_notebook()
+  tab.resize(width, height)
+  wait(250ms)
+  boxes = tab.bounding_boxes(css("#swap, .openings button"))
+  expect boxes.size == 7
+  for box in if do_all_fit { boxes[..] } else { boxes[..1] } {
+    expect box.y + box.height <= F64(height)
+  }
+
+  toast = tab.bounding_box(css(".toast"))
+  expect toast.x >= 0.0 and toast.y >= 0.0
+
+  // The toasts pile up, perhaps past the top of a short window, and then a save fails.
+  tab.focus(garden())
+  hold(tab, "r", 2s)
+  for _ in 0..3 { tab.press("enter") }
+  expect is_told(tab) and tab.count(css(".toast")) > 1
+  var messages = tab.bounding_boxes(css(".toasts, .toast"))
+  tab.set_storage_full(true)
+  tab.click("Take the sled")
+  wait(500ms)
+  expect tab.has_text(css(".notices"), "couldn't be saved")
+  messages += tab.bounding_boxes(css(".notices"))
+  notebook = tab.bounding_box(css("aside"))
+  expect not messages.any(it => it.overlaps(notebook) or it.x < 0.0)
+}
+
+test "at 390 by 800, each button can be pressed while the message about the notebook shows" {
+  set_time_limit(120s)
+  tab = arrive_in_a_hurry()
+  tab.resize(390, 800)
+  spoil_notebook(tab)
+  for title in ["high Gold", "high Ruby", "high Azure", "low Gold", "low Ruby", "low Azure"] {
+    tab.tap("Go through {title}")
+    expect is_told(tab) and tab.texts(css("#ahead .crossing")) == [title]
+    tab.press("escape")
+  }
+
+  wait(1s)
+  expect is_told(tab)
+  tab.tap("Take the sled")
+  expect tab.is_visible("Leave the sled")
+}

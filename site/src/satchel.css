@@ -25,3 +25,14 @@ p {
 button {
   margin-top: 0.4rem;
 }
+
+@media (orientation: portrait), (max-height: 520px) {
+  .satchel {
+    padding: 0;
+    border: 0;
+  }
+
+  button {
+    margin-top: 0.2rem;
+  }
+}

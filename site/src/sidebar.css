@@ -77,3 +77,19 @@ header p {
 footer {
   margin-top: auto;
 }
+
+/* On a phone the buttons need the first screen, so the title comes after them. */
+@media (orientation: portrait), (max-height: 520px) {
+  aside {
+    gap: 0.45rem;
+    padding-top: 0.6rem;
+  }
+
+  .tally, aside > :global(.satchel), .advice, .openings, .encore {
+    order: -1;
+  }
+
+  header {
+    margin-top: 0.8rem;
+  }
+}

@@ -6,7 +6,6 @@ import ../rules/hoops
 import ../rules/muddle { Muddle }
 import ../rules/notebook { Notebook }
 import ../rules/pedestal
-import ../rules/space { Vec }
 import ../rules/walking
 import ../rules/worlds { Opening, low }
 import ../visitor { arrive, arrive_in_a_hurry, drag, garden, put_in, wheel }
