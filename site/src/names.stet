@@ -71,7 +71,9 @@ pub fn swap_title(muddle: Muddle, here: World) -> Text {
   }
 }
 
-pub fn returned_tally(muddle: Muddle) -> Text { "{muddle.returned_count()} of {keepsake_count} returned" }
+pub fn returned_tally(muddle: Muddle) -> Text {
+  "{muddle.returned_count()} of {keepsake_count} returned"
+}
 
 // What a screen reader says of the swap that has just been made.
 pub fn swap_report(muddle: Muddle, here: World) -> Text {

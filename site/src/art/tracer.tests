@@ -20,7 +20,19 @@ import ./sky { backdrop_at, has_stars, star_squares }
 import ./weather { Fleck, flecks_of }
 
 // A plant that stands in front of an opening isn't of the world that shows round it.
-pub type Part = sky | hill | sun | earth | star | ground | plant | plant_in_front | weather | pedestal | keepsake | glory
+pub type Part =
+  | sky
+  | hill
+  | sun
+  | earth
+  | star
+  | ground
+  | plant
+  | plant_in_front
+  | weather
+  | pedestal
+  | keepsake
+  | glory
 
 // `patch` tells apart the surfaces of one part.
 pub data Dot { world: World, part: Part, patch: (Int, Int), color: Color }
@@ -39,7 +51,12 @@ pub type Tracer {
   pub readonly flecks: List<List<Fleck>>,
 }
 
-pub fn Tracer.new(camera: Camera, here: World, seconds: F64, muddle: Muddle = Muddle.first()) -> Tracer {
+pub fn Tracer.new(
+  camera: Camera,
+  here: World,
+  seconds: F64,
+  muddle: Muddle = Muddle.first(),
+) -> Tracer {
   figures = World.all.map(
     world => Role.all.flat_map(
       role => List.filled_by(variant_count, variant => figure_of(world, role, variant, muddle))
@@ -52,7 +69,12 @@ pub fn Tracer.new(camera: Camera, here: World, seconds: F64, muddle: Muddle = Mu
 
 fn figure_of(world: World, role: Role, variant: Int, muddle: Muddle) -> Figure {
   lying = muddle.lying_in(world)
-  species = if role == :keepsake and lying is some(it) { curios.species_of(it) } else { species_of(world, role) }
+  species = if role == :keepsake and lying is some(it) {
+    curios.species_of(it)
+  } else {
+    species_of(world, role)
+  }
+
   var sketch = Drawing(variant)
   if role != :glory or lying?.garden == world { species.draw(edit sketch) }
   haze = if role is :tree | :other_tree { 0.2 * F64(variant) } else { 0.0 }
@@ -137,7 +159,11 @@ pub fn Tracer.pixel(self, x: F64, y: F64) -> Dot? {
   var dot = try @behind_weather(x, y)
 
   // In The Sketch and round a keepsake an edge is wider, by its pencil line.
-  is_by_keepsake = @props.any(it => it.role == :keepsake and (x - it.stance.x).abs() < 0.6 * it.stance.height and -0.1 < (it.stance.y - y) / it.stance.height < 1.1)
+  is_by_keepsake = @props.any(
+    it => it.role == :keepsake
+      and (x - it.stance.x).abs() < 0.6 * it.stance.height
+      and -0.1 < (it.stance.y - y) / it.stance.height < 1.1
+  )
   reach = if dot.world == :paper or is_by_keepsake { 4 } else { 2 }
   for across in -reach..=reach {
     for down in -reach..=reach {
@@ -165,7 +191,11 @@ pub fn Tracer.pixel(self, x: F64, y: F64) -> Dot? {
     }
 
     // The page paints some of the plants on the lawn over the weather, and some under it.
-    if dot.part is :plant | :plant_in_front | :pedestal | :keepsake | :glory and @props[dot.patch.0].depth < 30.0 { return none }
+    if dot.part is :plant | :plant_in_front | :pedestal | :keepsake | :glory
+        and @props[dot.patch.0].depth < 30.0 {
+      return none
+    }
+
     dot = Dot { ..dot, part: :weather, color: mix(dot.color, fleck.color, fleck.opacity) }
   }
 

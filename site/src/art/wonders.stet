@@ -73,7 +73,10 @@ pub fn lamp_post(edit d: Drawing) {
 pub fn glory(edit d: Drawing) {
   middle = (0.0, 48.0)
   d.ink(:body)
-  for i in -5..=5 { d.limb(middle, toward(middle, F64(i) * 0.42, 74.0), 24.0, 0.0) }
+  for i in -5..=5 {
+    d.limb(middle, toward(middle, F64(i) * 0.42, 74.0), 24.0, 0.0)
+  }
+
   d.ink(:light)
   d.disc(middle, 46.0)
   for i in -5..5 {

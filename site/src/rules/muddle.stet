@@ -182,7 +182,6 @@ pub proof fn a_crossing_adds_up(muddle: Muddle, from: World, opening: Opening) {
   }
 
   nothing_is_needed_at_the_end(muddle, from)
-  nothing_is_needed_at_the_end(muddle, from.through(opening))
   if muddle.held is some(it) { laws.a_crossing_gains_one_at_most(from, opening, it.garden) }
 }
 

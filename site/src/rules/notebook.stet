@@ -227,6 +227,7 @@ pub fn Notebook.swap(edit self) -> Bool {
   if @muddle.is_tidy(@here()) { return false }
   @muddle = @muddle.after_swap(@here())
   if @muddle.is_finished() and @muddle.count is some(count) {
+    // So `over` is never negative.
     proof no_muddle_ends_under_its_perfect_count(self)
     over = count - @muddle.perfect_count
     @best = min(over, @best else over)
@@ -307,6 +308,8 @@ pub fn Notebook.cards(self) -> List<Card> {
   }
 
   ways = shortest_ways(@passages, :home)
+
+  // Every card's world has a way, since its entry's route is on the map.
   prove every entry in @entries { ways.has(entry.world) } by {
     no_route_beats_settled_ways(ways, @passages, :home, entry.route)
   }

@@ -17,15 +17,12 @@ pub fn tidied(start: Muddle, from: World) -> Muddle {
     spec before = tidying
     tidying = after_errand(tidying, here, stop)
     here = stop
-    prove every at, world in World.all { (at == Int(stop)) == (world == stop) }
     proof count_differs_at(
       World.all,
       Int(stop),
       world => before.is_tidy(world),
       world => tidying.is_tidy(world),
     )
-    prove tidying.returned_count()
-      == before.returned_count() + if before.held is none { 0 } else { 1 }
     prove tidying.returned_count() <= keepsake_count
   }
 
@@ -43,6 +40,8 @@ pub fn tidied_afresh(chain: [Keepsake], first: Int) -> Muddle {
   for done in 0..keepsake_count {
     invariant tidying.count is some(count)
       and count + tidying.crossings_needed(here) == Muddle(chain).perfect_count
+
+    // The gardens that have been reached are tidy, the first is empty, and the rest are untouched.
     invariant every at, it in chain {
       tidying.lying_in(it.garden)
         == if steps_after(first, at) <= done {
@@ -56,6 +55,7 @@ pub fn tidied_afresh(chain: [Keepsake], first: Int) -> Muddle {
 
     invariant done == keepsake_count or tidying.held == chain[(first + done + 1) % keepsake_count]
 
+    // The next garden on the chain is just where the hint leads.
     stop = chain[(first + done + 1) % keepsake_count].garden
     prove tidying.next_stop(here) == stop
     tidying = after_errand(tidying, here, stop)
@@ -63,7 +63,7 @@ pub fn tidied_afresh(chain: [Keepsake], first: Int) -> Muddle {
   }
 
   prove every it: Keepsake { tidying.is_tidy(it.garden) }
-  prove every world: World { tidying.is_tidy(world) } by { keepsakes.each_garden_owns_one(world) }
+  prove every world: World { tidying.is_tidy(world) }
   proof muddle.nothing_is_needed_at_the_end(tidying, here)
   tidying
 }
