@@ -14,7 +14,7 @@ It's a web page that draws on a 2D canvas, written in Stet. Stet's pages are exp
 - **Click or tap a view** to glide down that line of sight, or open ground to stroll there. Esc stops.
 - **Drag** to circle the hoops, and scroll or pinch to go nearer.
 - **W A S D** walk, **Q E** turn, and **R F** look up and down. The arrow keys walk and turn too.
-- With the focus on the picture, **Enter** or **Space** does what a click at its middle does, once for each press: it glides, strolls or is refused. The keyboard's label names that line, and also shows when Tab brings the focus to the picture. Only while W or the up arrow is held does it name the level line that's being walked.
+- With the focus on the picture, **Enter** or **Space** does what a click at its middle does, once for each press: it glides, strolls, swaps or is refused. The keyboard's label names that line, and also shows when Tab brings the focus to the picture. Only while W or the up arrow is held does it name the level line that's being walked.
 - Each hoop has a **low** opening and a **high** one. The six buttons go through one at a time, so the whole game can be played without the picture.
 - The **notebook** keeps a map, and a card for each world that you've found, with a shortest route from home by passages that you've walked. **Go** takes you to one by the shortest way on your map, which from Home is the route on its card. **Retrace my steps** makes your crossings in reverse.
 - If your saved notebook can't be read, you get a new one, and the page says so until you dismiss that, make a crossing or swap a keepsake. The old text is kept in the browser, where the first crossing or swap moves it to `notebook.unread`.
@@ -46,11 +46,15 @@ The proofs stop at the floats. Those measure a line's *passes*: which planes it 
 | Overlaps lead somewhere else again | One opening never leads to the world that you're in. Two different hoops lead where no single opening does, and all three lead where no two do | |
 | Order matters | Swapping two different hoops in a pair of crossings changes where it ends | |
 | The notebook tells the truth | Each card's route leads from home to its world by passages on the map, and no such way is shorter. From home, Go's way is that same route. Home and the world that you're in are listed, none is listed twice, and the map joins only listed worlds. A crossing adds just its own world and passage, and the cards keep their order. Go has a way to every listed world, which keeps to the map and is as short as the map allows. Retrace's list ends at home, and a hint ends in an unvisited world. The round finishes when you're first home with all sixteen, and scores the crossings so far, which are at least sixteen. The page notes only crossings that a walk, a drag or a glide reported, and Start again waits for a yes | That every reported crossing is noted, and only once. That Retrace's list is your own crossings, in reverse. That the search for the shortest ways ends. Saving, and the message about a notebook that can't be read |
+| Each keepsake is in exactly one place | In every muddle, even one that's read from a save. A swap exchanges just the hand and this garden's pedestal, unless that keepsake is returned, and then it changes nothing. A crossing moves no keepsake from the hand or a pedestal. Nothing but the wanderer's one swap function swaps | That it waits until a glide or a route is over. The first muddle's list. What the notebook, the cards, the map and the label say, what a screen reader is given, and two tabs at once |
+| The keepsake that you see is the one that you find | Only what the first row says about worlds | The real canvas against the plain painter: all sixteen keepsakes in person and through an opening, and a pedestal that's been emptied, changed or celebrated. Which pixels count as your own pedestal |
+| Every muddle can be finished | From any muddle and any world, going to each hinted garden and swapping there comes to an end, with all sixteen returned. A fresh one, begun in any garden, then takes just its perfect count. No finished muddle has a lower count. The first muddle and each that's drawn are one chain through all sixteen | That none of that panics. That the draws differ |
+| The keepsakes' score and hints | The count starts at the first taking, and goes up by one with each crossing until the last return. The last return leaves the lower of the old best and the crossings over perfect. A new muddle changes nothing else in the notebook, and Start again keeps only the best. A hint to a keepsake or its garden is a shortest way, the stray that it picks is a nearest one, and it never asks for a swap at a returned keepsake | All of that again against a plain model. That a hint to an unvisited garden picks a nearest one. The two dialogs, and the phone's layout |
 
 Two things are checked at run time:
 
 - **A glide's path,** each time that one is planned. The pilot proposes shapes, and takes one only if it starts at the eye and crosses just what was seen or asked for. The proofs about glides rest on that check, and don't say that a path is found. If none is, a click says so, and a route stops where it is.
-- **A saved notebook,** when it's read. One that breaks a notebook's claims gives way to a fresh one. That refuses false routes, missing worlds, stray passages and impossible counts. The whole walk isn't saved, so a careful forgery, such as a better score that's still possible, is read back. The cards' routes are worked out from the saved map, so they're the shortest whichever version of the page saved it.
+- **A saved notebook,** when it's read. One that breaks a notebook's claims gives way to a fresh one. That refuses false routes, missing worlds, stray passages, keepsakes that are missing or doubled, and impossible counts. The whole walk isn't saved, so a careful forgery, such as a better score that's still possible, or a muddle that isn't one chain, is read back. The cards' routes are worked out from the saved map, so they're the shortest whichever version of the page saved it.
 
 The plain painter in site/src/art/tracer.tests shares the page's shapes and colors, so it checks which world each thing belongs to, and not how it looks. It knows two patches of the Earth. It leaves out lamps' glows, reflections, a few oddly shaped plants and the edges of things.
 
@@ -58,7 +62,7 @@ The plain painter in site/src/art/tracer.tests shares the page's shapes and colo
 
 - An opening leads to the same world from either side.
 - The high openings can't be reached on foot, so a click carries you along the line of sight through the air. A line that grazes a rim is nudged to one through the same openings, and a glide that can't get clear brushes through the rim. Every world can also be reached on foot.
-- A walker is stopped just when their eye would go into a rim as it's drawn, which is a tube 48 cm thick. They halt within 5 cm of it, since sliding round it would change their line. A line that clears every rim is never stopped, and one that goes more than 2 mm into a rim always is. Plants stop nobody, and the garden's edge, 30 m out, turns a walker aside.
+- A walker is stopped just when their eye would go into a rim as it's drawn, which is a tube 48 cm thick. They halt within 5 cm of it, since sliding round it would change their line. A line that clears every rim is never stopped, and one that goes more than 2 mm into a rim always is. Plants and the pedestal stop nobody, and the garden's edge, 30 m out, turns a walker aside.
 - A stroll crosses nothing, and keeps 70 cm from the rims. It stops short where it has to, and is refused if it can't go a tenth of the way.
 - The label follows the mouse or the keyboard, whichever was used last. The keyboard's goes when the focus leaves the picture. While W is held its tip is on the horizon, so it's out of sight if R has tipped that out of the picture.
 - Esc or Stop comes down on the ring path, in the world that the glide has got to.
@@ -67,12 +71,17 @@ The plain painter in site/src/art/tracer.tests shares the page's shapes and colo
 - Stepping straight back rubs out the trail's last crossing, and coming home clears it.
 - The notebook and the world that you're in are saved in the browser, and shared by its tabs. A reload puts you back on the path in that world.
 - Once the message about an unreadable notebook is dismissed, a reload doesn't repeat it. A tab that's already open keeps the notebook that it has, and says nothing.
+- "Muddle them again" stays in the notebook for as long as you have a best, even after Start again. If a muddle is under way, it asks first.
+- A click anywhere in the box round a keepsake counts as a click on its pedestal. During a glide or a route, or once its keepsake is back, a click on your own pedestal does nothing. A double click swaps once.
+- A keepsake keeps its own colors in every world, and a returned one has a sunburst behind it.
+- "Everything in its place" opens only in the tab that made the last return, and only that tab announces a swap. A swap in one tab stops a glide in another, as a crossing does.
+- On a phone the notebook's title comes after its buttons. Messages show over the picture.
 - If your device asks for reduced motion, the weather stands still and a glide becomes a cut.
 
 ## The code
 
-- site/src/rules/ has no vars or views. `worlds` and `notebook` have the game, `hoops`, `planes`, `camera` and `panes` have the geometry, and `walking`, `pilot`, `flight` and `course` have the movement. `laws` and `sightlines` are all proofs.
-- site/src/art/ paints. Every world has the same `layout`, and `plantings` says what fills it.
+- site/src/rules/ has no vars or views. `worlds`, `keepsakes`, `muddle` and `notebook` have the game, `hoops`, `planes`, `camera`, `panes` and `pedestal` have the geometry, and `walking`, `pilot`, `flight` and `course` have the movement. `laws`, `sightlines` and `tidying` are all proofs.
+- site/src/art/ paints. Every world has the same `layout`, and `plantings` says what fills it. `curios` draws the keepsakes.
 - site/src/ has the state (`journey`, `wanderer` and `keys`) and the views. `app` has the claims about the whole page.
 
-The page uses Stet's look, dialog, tabs, toasts, tooltips and extra/gestures. It leaves out widgets/shortcuts, which hears presses while walking needs held keys, and extra/data_table, since the routes are a short list of cards with nothing to sort. The label over a view isn't a tooltip, because it follows a point on the canvas and not an element.
+The page uses Stet's look, dialog, tabs, toasts, notices, tooltips and extra/gestures. It leaves out widgets/shortcuts, which hears presses while walking needs held keys, and extra/data_table, since the routes are a short list of cards with nothing to sort. The label over a view isn't a tooltip, because it follows a point on the canvas and not an element.
