@@ -27,7 +27,16 @@ It's a web page that draws on a 2D canvas, written in Stet. Stet's pages are exp
 - The keepsakes have their own **count**: every crossing from the first taking to the last return. The **perfect count** is the sum of each keepsake's fewest crossings to its garden, as the muddle began. Your **best** is the fewest crossings over perfect of any finished muddle.
 - While you hold a keepsake, a **hint** is a shortest way to its garden by any openings, or the swap once you're there. With empty hands it leads to the nearest garden that you haven't visited, and after those to the nearest stray keepsake.
 - Once you've finished a muddle, **Muddle them again** draws a new one, which is one chain through all sixteen gardens. It resets only the keepsakes and their count. **Start again** brings back the first muddle, and keeps your best.
+- The notebook has a **drawing** of the keepsake that lies here, and of the one that you hold, beside the words that name it. A returned one has its sunburst. An empty pedestal and empty hands have none.
 - All of that is saved with the notebook. One from before there were keepsakes opens with the first muddle, and one with a keepsake missing or doubled can't be read.
+
+### Taking back a crossing
+
+- **Take it back** takes back your latest crossing, however you made it. You're at once in the garden that you made it from, standing where a reload would put you, and the trail is as it was. It's saved, and it isn't itself a crossing.
+- The crossing comes off the round's count, and off the keepsakes' count if it was counted there.
+- Each press takes back one more, up to three in a row. The button is off during a glide or a route, and doesn't reach back past a reload, Start again, a new muddle or a change in another tab.
+- A garden or a passage that the crossing found is forgotten with it, and a round that it finished is unfinished again. Otherwise a round could take fewer than sixteen crossings.
+- A swap is never taken back, and what you hold comes with you. So after a swap the button is off in two cases: if the keepsakes' count and the crossings that they still need would come to less than the perfect count, and if that swap was the last return, whose score is final.
 
 ## The rules that it keeps
 
@@ -67,7 +76,7 @@ The plain painter in site/src/art/tracer.tests shares the page's shapes and colo
 - The label follows the mouse or the keyboard, whichever was used last. The keyboard's goes when the focus leaves the picture. While W is held its tip is on the horizon, so it's out of sight if R has tipped that out of the picture.
 - Esc or Stop comes down on the ring path, in the world that the glide has got to.
 - An opening shows its own world's weather all the way from the eye, so snow doesn't fall in front of a view where it isn't snowing.
-- A world counts as visited even if you only pass through it between two openings. Every crossing counts toward the score, including those of Go and Retrace.
+- A world counts as visited even if you only pass through it between two openings. Every crossing counts toward the score unless it's taken back, including those of Go and Retrace.
 - Stepping straight back rubs out the trail's last crossing, and coming home clears it.
 - The notebook and the world that you're in are saved in the browser, and shared by its tabs. A reload puts you back on the path in that world.
 - Once the message about an unreadable notebook is dismissed, a reload doesn't repeat it. A tab that's already open keeps the notebook that it has, and says nothing.
@@ -75,6 +84,8 @@ The plain painter in site/src/art/tracer.tests shares the page's shapes and colo
 - A click anywhere in the box round a keepsake counts as a click on its pedestal. During a glide or a route, or once its keepsake is back, a click on your own pedestal does nothing. A double click swaps once.
 - A keepsake keeps its own colors in every world, and a returned one has a sunburst behind it.
 - "Everything in its place" opens only in the tab that made the last return, and only that tab announces a swap. A swap in one tab stops a glide in another, as a crossing does.
+- "Three in a row" counts presses, and only a crossing starts a new row, which may reach further back than the last one did. Quick presses all count, so a double click takes back two.
+- The drawings are beside the two lines above the swap button. The gardens' cards have only words.
 - On a phone the notebook's title comes after its buttons. Messages show over the picture.
 - If your device asks for reduced motion, the weather stands still and a glide becomes a cut.
 
