@@ -1,0 +1,40 @@
+// The crossings that one tab may take back.
+import ./notebook { Notebook }
+
+const most_in_a_row = 3
+
+pub type History {
+  // The notebook as it was before each crossing, oldest first. More than three are kept, since a
+  // new crossing starts a new row of presses.
+  bookmarks: List<Notebook> = [],
+  // How many have been taken back since the last crossing was made.
+  in_a_row: Size = 0,
+}
+  claim @in_a_row <= most_in_a_row
+
+pub fn History.new() -> History { History {} }
+
+// The notebook as it was before the crossing that's next to be taken back.
+pub fn History.latest(self) -> read Notebook? {
+  if @in_a_row < most_in_a_row { @bookmarks.last() } else { none }
+}
+
+pub fn History.note_crossing(edit self, take before: Notebook) {
+  claim @bookmarks == old @bookmarks + [old before] and @in_a_row == 0
+  claim @latest() == old before
+
+  @bookmarks.push(before)
+  @in_a_row = 0
+}
+
+pub fn History.note_taking_back(edit self) {
+  require @latest() is not none
+  claim @bookmarks == (old @bookmarks)[..old @bookmarks.size - 1]
+  claim @in_a_row == old @in_a_row + 1
+
+  // The ticket's limit.
+  claim @in_a_row <= 3 and (@latest() is none) == (@in_a_row == 3 or @bookmarks.is_empty())
+
+  _ = @bookmarks.pop()
+  @in_a_row += 1
+}
