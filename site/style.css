@@ -29,7 +29,7 @@ button.small {
   background: #fffdf6;
 }
 
-button.small:hover:enabled {
+button.small:hover:enabled:not([aria-disabled=true]) {
   background: #f0e6cb;
 }
 

@@ -27,6 +27,10 @@ claim never uses Notebook.cross except [journey.cross]
 claim never uses Notebook.swap except [journey.swap]
 claim never uses journey.swap except [wanderer.swap]
 
+// The same goes for taking back a crossing.
+claim never uses Notebook.take_back except [journey.take_back]
+claim never uses journey.take_back except [wanderer.take_back]
+
 // Start again only erases the notebook once the wanderer has agreed to that.
 claim before journey.start_again() { dialog.confirm returned true }
 claim never uses Notebook.start_again except [journey.start_again]

@@ -57,6 +57,17 @@ test "a key that's still held from the last glide doesn't close the welcome, but
   expect not tab.is_visible(role(:dialog))
 }
 
+test "a round whose last crossing is taken back is unfinished, and is welcomed home again" {
+  set_time_limit(120s)
+  tab = arrive_in_a_hurry()
+  for _ in 0..4 { cross(tab, lap) }
+  tab.click("Keep wandering")
+  tab.press_in("Take it back", "enter")
+  expect tab.is_visible("That's every garden. Now find your way home.")
+  cross(tab, lap[3..])
+  expect tab.has_text(role(:dialog), "16 crossings. That's a perfect round")
+}
+
 test "a hint leads somewhere new" {
   tab = arrive_in_a_hurry()
   cross(tab, ["low Gold", "low Gold"])

@@ -2,6 +2,7 @@
 import storage
 import widgets/toasts
 import ./names
+import ./rules/history { History }
 import ./rules/notebook { Notebook }
 import ./rules/worlds { Opening }
 import ./wanderer
@@ -12,6 +13,11 @@ live saved = storage.slot("notebook", Notebook(), on.outside_change: hear_other_
 pub live book = @saved.value
 pub live here = @book.here()
 pub live muddle = @book.muddle
+
+// This tab's own crossings. It isn't saved, so nothing is taken back past a reload.
+var history = History()
+
+pub live can_take_back = @history.latest() is some(before) and @book.can_take_back(before)
 
 // Whether the round has just been finished, in this tab.
 pub var is_celebrating = false
@@ -39,6 +45,7 @@ task tell_of_new_notebook {
 // This tab's plans may now start from the wrong world, and its last swap is old news.
 fn hear_other_tab() {
   wanderer.stop()
+  @history = History()
   @announcement = ""
   if not @muddle.is_finished() { @is_admiring = false }
 }
@@ -50,10 +57,26 @@ fn forget_dismissal() {
 
 pub fn cross(openings: [Opening]) {
   for opening in openings {
-    @saved.change(it => it.cross(opening))
+    before = @saved.change(it => {
+      newest = copy it
+      it.cross(opening)
+      newest
+    })
+
+    @history.note_crossing(before)
     forget_dismissal()
     if @book.finished_in == @book.crossing_count { @is_celebrating = true }
   }
+}
+
+pub fn take_back() {
+  before = copy (@history.latest() else return)
+
+  // Another tab may have saved a change that this one hasn't heard of yet.
+  shown = copy @book
+  if not @saved.change(it => it == shown and it.take_back(before)) { return }
+  @history.note_taking_back()
+  wanderer.return_to_start()
 }
 
 pub fn swap() {
@@ -66,6 +89,7 @@ pub fn swap() {
 pub fn muddle_again() {
   seed = Random.bytes(8).load_le64(0)
   @saved.change(it => it.muddle_again(seed))
+  @history = History()
   @announcement = "The keepsakes are muddled again. The perfect count is {@muddle.perfect_count}."
   @is_admiring = false
 }
@@ -76,6 +100,7 @@ pub fn end_celebration() { @is_celebrating = false }
 
 pub fn start_again() {
   @saved.change(it => it.start_again())
+  @history = History()
   @announcement = ""
   @is_celebrating = false
   @is_admiring = false

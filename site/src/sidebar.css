@@ -26,14 +26,19 @@ header p {
 }
 
 .tally {
-  display: flex;
-  flex-wrap: wrap;
-  justify-content: space-between;
+  display: grid;
+  grid-template-columns: 1fr auto auto;
   gap: 0.3rem;
 }
 
 .tally progress {
+  grid-column: 1 / 3;
   width: 100%;
+}
+
+.tally > :global(button) {
+  grid-area: 1 / 3 / 3;
+  margin-left: 0.3rem;
 }
 
 .openings {

@@ -11,6 +11,7 @@ import ./rules/muddle { Muddle }
 import ./rules/notebook { world_count }
 import ./rules/worlds { Hoop, high, low }
 import ./satchel { Satchel }
+import ./undo { Undo }
 import ./wanderer
 
 table Section | title: Str {
@@ -68,6 +69,7 @@ view Tally() {
     <strong>"{@found} of {world_count} gardens"</strong>
     <span>{journey.book.crossing_count.with_noun("crossing", "crossings")}</span>
     <progress aria-label="Gardens visited" value={@found} max={world_count}></progress>
+    <Undo/>
   </div>
 }
 

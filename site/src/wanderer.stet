@@ -19,6 +19,7 @@ pub live ahead = @plans.ahead()
 pub live is_gliding = @plans.is_gliding()
 pub live is_at_rest = not @is_gliding and @ahead.is_empty()
 pub live can_swap = @is_at_rest and not journey.muddle.is_tidy(journey.here)
+pub live can_take_back = @is_at_rest and journey.can_take_back
 
 pub fn advance(seconds: F64, pace: Pace) {
   if not @is_at_rest {
@@ -50,6 +51,10 @@ pub fn look(rightward: F64, upward: F64) {
 
 pub fn swap() {
   if @can_swap { journey.swap() }
+}
+
+pub fn take_back() {
+  if @can_take_back { journey.take_back() }
 }
 
 pub fn go_toward(direction: Vec) -> Bool { @plans.go_toward(@pose, direction) }

@@ -1,0 +1,229 @@
+import test_tabs { BrowserTab, TestColor, becomes_true, css, role, wait }
+import ./visitor {
+  arrive, arrive_in_a_hurry, cross, follow_hint, garden, here, hold, satchel, settle, tally, wheel,
+}
+
+with test_tabs
+
+const button = "Take it back"
+
+fn press(tab: BrowserTab) { tab.press_in(button, "enter") }
+
+fn trail(tab: BrowserTab) -> List<Text> { tab.texts(css("#behind .crossing")) }
+
+// Some pixels from all over the picture, once the next frame has been painted.
+fn view(tab: BrowserTab) -> List<TestColor> {
+  wait(500ms)
+  box = tab.bounding_box(garden())
+  List.filled_by(
+    36,
+    i => tab.color_at(
+      garden(),
+      box.width * F64(i % 6 + 1) / 7.0,
+      box.height * F64(i / 6 + 1) / 7.0,
+    ),
+  )
+}
+
+test "a crossing is taken back in every tab, and nothing is taken back past a reload" {
+  set_time_limit(120s)
+  (tab, other) = (arrive_in_a_hurry(), arrive_in_a_hurry())
+  start = view(tab)
+  expect tab.is_disabled(button)
+  cross(tab, ["low Gold", "low Gold", "low Gold"])
+  expect view(tab) != start and other.is_disabled(button)
+  tab.click(button)
+  expect tab.texts(css("[aria-live=polite] #here")) == ["Home"]
+  for it in [tab, other] {
+    expect view(it) == start and here(it) == "Home"
+    expect tally(it) == "2 of 16 gardens, 2 crossings" and trail(it) == []
+  }
+
+  expect tab.is_enabled(button)
+  tab.reload()
+  expect tally(tab) == "2 of 16 gardens, 2 crossings" and tab.is_disabled(button)
+}
+
+test "it comes off the keepsakes' count too, which can then end up perfect" {
+  set_time_limit(240s)
+  tab = arrive_in_a_hurry()
+  tab.click("Take the sled")
+  cross(tab, ["low Ruby", "low Ruby", "low Ruby"])
+  press(tab)
+  expect here(tab) == "Home" and tally(tab) == "2 of 16 gardens, 2 crossings"
+  expect satchel(tab)[1..] == [
+    "2 crossings, perfect is 30",
+    "The pedestal is empty.",
+    "You hold the sled, which belongs in Snowfall.",
+  ]
+
+  press(tab)
+  expect here(tab) == "Snowfall" and tally(tab) == "2 of 16 gardens, 1 crossing"
+  expect satchel(tab)[1] == "1 crossing, perfect is 30" and trail(tab) == ["low Ruby"]
+
+  tab.click("Swap the sled for the anchor")
+  tab.click("Hints")
+  while not tab.is_visible(role(:dialog)) { follow_hint(tab) }
+  tab.click("Keep wandering")
+  follow_hint(tab)
+  expect tab.texts(css("dialog dd")) == ["30", "30", "0 over perfect"]
+  tab.press("escape")
+  expect tab.is_disabled(button)
+}
+
+test "three presses take back three crossings, and a fourth changes nothing" {
+  set_time_limit(120s)
+  tab = arrive_in_a_hurry()
+  tab.press_in(garden(), "enter")
+  settle(tab)
+  for route in ["Retrace my steps", "Go to The Moon"] {
+    tab.click(route)
+    settle(tab)
+  }
+
+  expect here(tab) == "The Moon" and tally(tab) == "4 of 16 gardens, 9 crossings"
+  for (world, count) in [("Embers", 8), ("Blossom", 7), ("Home", 6), ("Home", 6)] {
+    press(tab)
+    expect here(tab) == world and tally(tab) == "4 of 16 gardens, {count} crossings"
+    expect tab.is_disabled(button) == (count == 6) and tab.is_focused(button)
+  }
+}
+
+test "quick presses all count, and leave no trace of a stray click" {
+  tab = arrive_in_a_hurry()
+  tab.press_in(garden(), "enter")
+  settle(tab)
+  tab.double_click(button)
+  expect here(tab) == "Blossom" and tab.texts(css(".entries h3")) == ["Home", "Blossom"]
+  tab.click(button)
+  expect here(tab) == "Home" and tally(tab) == "1 of 16 gardens, 0 crossings"
+}
+
+test "it's off until a glide has landed, and takes back a step of Retrace" {
+  set_time_limit(120s)
+  tab = arrive_in_a_hurry()
+  cross(tab, ["low Gold", "low Gold"])
+  tab.set_reduced_motion(false)
+  tab.click("Go through low Gold")
+  var frames_after_crossing = 0
+  while tab.is_disabled(button) {
+    press(tab)
+    if here(tab) == "Overgrown" { frames_after_crossing += 1 }
+    wait(250ms)
+  }
+
+  expect frames_after_crossing > 1 and tally(tab) == "2 of 16 gardens, 3 crossings"
+  tab.set_reduced_motion(true)
+  tab.click("Retrace my steps")
+  settle(tab)
+  expect tally(tab) == "2 of 16 gardens, 4 crossings"
+  press(tab)
+  expect here(tab) == "Overgrown" and tally(tab) == "2 of 16 gardens, 3 crossings"
+  expect trail(tab) == ["low Gold"]
+}
+
+test "it's off between the glides of a route" {
+  tab = arrive_in_a_hurry()
+  for opening in ["low Gold", "low Ruby"] { tab.press_in("Go through {opening}", "enter") }
+  while here(tab) != "Lantern Night" {
+    expect tab.is_disabled(button)
+    press(tab)
+    wait(250ms)
+  }
+
+  expect tally(tab) == "3 of 16 gardens, 2 crossings" and tab.is_enabled(button)
+}
+
+test "a crossing on foot is taken back to the ring path, and the keepsakes' count still waits" {
+  set_time_limit(120s)
+  tab = arrive_in_a_hurry()
+  start = view(tab)
+  for (meters, world) in [(1, "Overgrown"), (-1, "Home"), (1, "Overgrown")] {
+    for _ in 0..30 {
+      if here(tab) != world { wheel(tab, meters) }
+    }
+
+    expect here(tab) == world
+  }
+
+  press(tab)
+  expect here(tab) == "Home" and tally(tab) == "2 of 16 gardens, 2 crossings"
+  expect view(tab) == start
+  cross(tab, ["low Ruby"])
+  expect satchel(tab)[1] == "0 crossings, perfect is 30"
+}
+
+test "it's off while a swap would give a keepsake a free ride, and on once that's swapped back" {
+  tab = arrive_in_a_hurry()
+  tab.press_in(garden(), "enter")
+  settle(tab)
+  tab.press_in("Take the rake", "enter")
+  press(tab)
+  expect tab.is_disabled(button) and here(tab) == "The Moon"
+  tab.press_in("Leave the rake", "enter")
+  press(tab)
+  expect here(tab) == "Embers" and satchel(tab)[1] == "0 crossings, perfect is 30"
+}
+
+test "it doesn't reach back past Start again, a new muddle or another tab's change" {
+  set_time_limit(120s)
+  tab = arrive_in_a_hurry()
+  tab.click("Take the sled")
+  saved = tab.stored(:local, "notebook") else panic("the swap was saved")
+  tab.store(:local, "notebook", saved.replace(`"crossing_count"`, `"best":2,"crossing_count"`))
+  cross(tab, ["low Gold", "low Gold"])
+  expect tab.is_enabled(button)
+  match each(0..3) {
+    0 => for it in ["Start again", "Erase it"] { tab.press_in(it, "enter") }
+    1 => for it in ["Muddle them again", "Give it up"] { tab.press_in(it, "enter") }
+    else => arrive().click("Leave the sled")
+  }
+
+  wait(250ms)
+  expect tab.is_disabled(button)
+  cross(tab, ["low Ruby"])
+  press(tab)
+  expect here(tab) == "Home" and tab.is_disabled(button)
+}
+
+test "a tab that hasn't heard of another's swap yet doesn't reach back past it" {
+  tab = arrive_in_a_hurry()
+  cross(tab, ["low Gold"])
+  for title in ["Take the drum", "Leave the drum"] { tab.press_in(title, "enter") }
+  left = tab.stored(:local, "notebook")
+  tab.press_in("Take the drum", "enter")
+  expect tab.is_enabled(button)
+  tab.store(:local, "notebook", left, is_heard: false)
+  if each(false, true) {
+    cross(tab, ["low Ruby"])
+    press(tab)
+  }
+
+  press(tab)
+  expect here(tab) == "Overgrown" and tally(tab) == "2 of 16 gardens, 1 crossing"
+  expect tab.is_visible("Take the drum") and tab.is_disabled(button)
+}
+
+test "taking back in one tab stops another's glide" {
+  set_time_limit(120s)
+  (tab, gliding) = (arrive_in_a_hurry(), arrive_in_a_hurry())
+  cross(tab, ["low Gold"])
+  gliding.set_reduced_motion(false)
+  gliding.click("Go through low Ruby")
+  wait(500ms)
+  expect gliding.is_visible(css("#ahead"))
+  press(tab)
+  wait(6s)
+  for it in [tab, gliding] { expect tally(it) == "1 of 16 gardens, 0 crossings" }
+}
+
+test "a crossing that couldn't be saved can still be taken back" {
+  tab = arrive_in_a_hurry()
+  cross(tab, ["low Gold"])
+  tab.set_storage_full(true)
+  cross(tab, ["low Ruby"])
+  for world in ["Overgrown", "Home"] {
+    press(tab)
+    expect here(tab) == world
+  }
+}
