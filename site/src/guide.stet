@@ -20,6 +20,14 @@ pub view Guide() {
     <dt><kbd>"Esc"</kbd></dt>
     <dd>"Stop a glide"</dd>
   </dl>
+  <h3>"A wrong turn"</h3>
+  <p>
+    <b>"Take it back"</b>
+    " undoes your latest crossing. You're back in the garden that you came from, the crossing comes off your counts, and anything that it found is forgotten. You can take back three in a row, but none from before a reload, Start again, a new muddle or a change in another tab."
+  </p>
+  <p>
+    "It waits until you've landed, and never undoes a swap. So a crossing stays if you've since made the last return, or a swap that would let you beat the perfect count."
+  </p>
   <h3>"The keepsakes"</h3>
   <p>
     "Each garden owns a keepsake, and all sixteen are on the wrong pedestals. Take each one back to its garden, where it stays for good."
@@ -28,7 +36,7 @@ pub view Guide() {
     "You can carry one at a time. The swap button exchanges it with what lies here, wherever you stand, and so does a click on this garden's pedestal. Through an opening you can see what lies on another garden's."
   </p>
   <p>
-    "Every crossing counts, from your first taking to your last return. For a perfect count, always carry a keepsake straight to its garden, by a shortest way. Hints will show you one. Once they're all back, you can muddle them again."
+    "Every crossing counts, from your first taking to your last return, unless you take it back. For a perfect count, always carry a keepsake straight to its garden, by a shortest way. Hints will show you one. Once they're all back, you can muddle them again."
   </p>
   <h3>"How the hoops work"</h3>
   <p>

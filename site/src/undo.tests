@@ -227,3 +227,9 @@ test "a crossing that couldn't be saved can still be taken back" {
     expect here(tab) == world
   }
 }
+
+test "the Guide explains the button" {
+  tab = arrive_in_a_hurry()
+  tab.click("Guide")
+  expect tab.has_text(role(:tabpanel), "Take it back undoes your latest crossing.")
+}
