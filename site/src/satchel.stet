@@ -1,6 +1,7 @@
 // The notebook's panel on the keepsakes: their score, what's here and in hand, and the swap button.
 import ./journey
 import ./names { returned_tally, swap_title, what_lies_in, with_garden }
+import ./vignette { Vignette }
 import ./wanderer
 
 pub view Satchel() {
@@ -13,9 +14,15 @@ pub view Satchel() {
         "{@count.with_noun("crossing", "crossings")}, perfect is {journey.muddle.perfect_count}"
       </span>
     </p>
-    <p id="lying">"{what_lies_in(journey.muddle, journey.here)}."</p>
+    <p id="lying">
+      if journey.muddle.lying_in(journey.here) is some(keepsake) {
+        <Vignette keepsake={keepsake} is_returned={journey.muddle.is_tidy(journey.here)}/>
+      }
+      "{what_lies_in(journey.muddle, journey.here)}."
+    </p>
     <p id="held">
       if journey.muddle.held is some(keepsake) {
+        <Vignette keepsake={keepsake}/>
         "You hold {with_garden(keepsake)}."
       } else {
         "Your hands are empty."

@@ -1,10 +1,12 @@
 // Paints a whole frame: each world in its own pane, and then the hoops.
 import browser
 import ../rules/camera { Camera, Pose }
+import ../rules/keepsakes { Keepsake }
 import ../rules/muddle { Muddle }
 import ../rules/panes { Pane }
 import ../rules/space { Vec }
 import ../rules/worlds { World }
+import ./cutout { Cutout, Stance }
 import ./ground
 import ./palettes { palette_of }
 import ./rims
@@ -43,6 +45,21 @@ pub fn paint_postcard(pen: CanvasRenderingContext2D, world: World, width: F64, h
   pane = whole_picture(camera, world)
   paint_land(pen, camera, pane, ground.Plan(camera))
   @cutouts.paint(pen, pane, scenery.sightings(camera, 0.0), Muddle.first())
+}
+
+// One keepsake on a clear square. A returned one is smaller, to leave room for its sunburst.
+pub fn paint_keepsake(
+  pen: CanvasRenderingContext2D,
+  keepsake: Keepsake,
+  is_returned: Bool,
+  size: F64,
+) {
+  (foot, height) = if is_returned { (0.88, 0.65) } else { (0.95, 0.9) }
+  stance = Stance { x: size / 2.0, y: foot * size, height: height * size, lean: 0.0 }
+  square = panes.Rect { left: 0.0, top: 0.0, right: size, bottom: size }
+  var (glory, drawing) = (Cutout(:home, :glory, 0), Cutout.of_keepsake(keepsake))
+  if is_returned { glory.paint(pen, stance, square) }
+  drawing.paint(pen, stance, square)
 }
 
 fn paint_land(pen: CanvasRenderingContext2D, camera: Camera, pane: Pane, plan: ground.Plan) {

@@ -1,0 +1,5 @@
+canvas {
+  flex: none;
+  width: 2.75rem;
+  height: 2.75rem;
+}
