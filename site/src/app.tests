@@ -159,15 +159,17 @@ test "a save with the sled in two places is unreadable, and a swap ends the mess
   expect is_told(tab)
 }
 
+const first_buttons = ".tally button, #swap, .openings button"
+
 test "on a phone the swap button is on the first screen, and no message covers the buttons" {
   set_time_limit(120s)
   (width, height, do_all_fit) = each((390, 800, true), (360, 640, false), (667, 375, true))
   tab = arrive_with_unreadable_notebook()
   tab.resize(width, height)
   wait(250ms)
-  boxes = tab.bounding_boxes(css("#swap, .openings button"))
-  expect boxes.size == 7
-  for box in if do_all_fit { boxes[..] } else { boxes[..1] } {
+  boxes = tab.bounding_boxes(css(first_buttons))
+  expect boxes.size == 8
+  for box in if do_all_fit { boxes[..] } else { boxes[..2] } {
     expect box.y + box.height <= F64(height)
   }
 
@@ -204,4 +206,38 @@ test "at 390 by 800, each button can be pressed while the message about the note
   expect is_told(tab)
   tab.tap("Take the sled")
   expect tab.is_visible("Leave the sled")
+}
+
+const perfect_round: Str = embed "long_routes.json"
+
+test "at 390 by 800, with hints and both drawings, all eight buttons are on the first screen" {
+  set_time_limit(120s)
+  tab = arrive_in_a_hurry()
+  tab.resize(390, 800)
+
+  // A finished round adds a line above the hints.
+  if each(false, true) {
+    tab.store(:local, "notebook", perfect_round)
+    expect tab.is_visible("You made the whole round in 16 crossings.")
+  }
+
+  for control in ["Hints", "Take the sled"] { tab.tap(control) }
+  cross(tab, ["low Ruby", "low Ruby", "low Ruby"])
+  boxes = tab.bounding_boxes(css("{first_buttons}, .satchel canvas"))
+  notebook = tab.bounding_box(css("aside"))
+  expect boxes.size == 10 and tab.is_visible(css("#hint"))
+  expect boxes.all(it => it.y >= notebook.y and it.y + it.height <= 800.0)
+  expect boxes.all(it => it.x >= 0.0 and it.x + it.width <= 390.0)
+
+  for title in ["high Gold", "high Ruby", "high Azure", "low Gold", "low Ruby", "low Azure"] {
+    tab.tap("Go through {title}")
+    expect tab.texts(css("#ahead .crossing")) == [title]
+    tab.press("escape")
+  }
+
+  wait(1s)
+  tab.tap("Swap the sled for the anchor")
+  expect tab.bounding_boxes(css("{first_buttons}, .satchel canvas"))[..4] == boxes[..4]
+  tab.tap("Take it back")
+  expect here(tab) == "Home" and satchel(tab)[0] == "1 of 16 returned"
 }
