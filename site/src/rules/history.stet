@@ -1,5 +1,7 @@
 // The crossings that one tab may take back.
+import ./muddle
 import ./notebook { Notebook }
+import ./worlds { Opening }
 
 const most_in_a_row = 3
 
@@ -37,4 +39,35 @@ pub fn History.note_taking_back(edit self) {
 
   _ = @bookmarks.pop()
   @in_a_row += 1
+}
+
+// The page doesn't call this. It makes a crossing and some swaps, and then takes the crossing back.
+pub fn there_and_back(
+  start: Notebook,
+  take history: History,
+  opening: Opening,
+  swap_count: Size,
+) -> Notebook? {
+  claim if result is some(book) {
+    book.here() == start.here()
+      and book.trail == start.trail
+      and book.crossing_count == start.crossing_count
+  }
+
+  // With no swap it's never refused, and leaves no trace.
+  claim if swap_count == 0 { result is some(book) and identical(book, start) }
+
+  var book = copy start
+  history.note_crossing(book)
+  book.cross(opening)
+  spec crossed = book
+  for done in 0..swap_count {
+    invariant book.crossing_count == crossed.crossing_count
+    invariant done > 0 or identical(book, crossed)
+
+    _ = book.swap()
+  }
+
+  proof muddle.only_a_swap_keeps_a_crossing(start.muddle, start.here())
+  if book.take_back(try history.latest()) { book } else { none }
 }

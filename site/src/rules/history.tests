@@ -1,5 +1,5 @@
 import json
-import ./worlds { Opening, World, low }
+import ./worlds { World, low }
 
 // `errand` carries what's held to its garden and swaps there, so that generated games get to the
 // end.

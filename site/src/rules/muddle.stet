@@ -188,6 +188,14 @@ pub fn Muddle.after_taking_back(self, before: Muddle, origin: World) -> Muddle? 
   if muddle.adds_up(origin) { muddle } else { none }
 }
 
+pub proof fn only_a_swap_keeps_a_crossing(before: Muddle, origin: World) {
+  claim if before.adds_up(origin)
+      and before.after_crossing() returns next
+      and next.after_taking_back(before, origin) returns undone {
+    undone is some(it) and identical(it, before)
+  }
+}
+
 pub proof fn a_crossing_adds_up(muddle: Muddle, from: World, opening: Opening) {
   claim if muddle.adds_up(from) and muddle.after_crossing() returns next {
     next.adds_up(from.through(opening))
