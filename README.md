@@ -24,7 +24,7 @@ It's a web page that draws on a 2D canvas, written in Stet. Stet's pages are exp
 - In the first muddle, each keepsake lies in the garden before its own in this list, and the kettle lies in the last: Home (kettle), Snowfall (sled), The Reef (anchor), Embers (bellows), Overgrown (shears), Lantern Night (drum), Crystal (prism), The Moon (telescope), Leaf Fall (rake), Blossom (kite), Sunflowers (hat), The Flood (boat), The Dunes (hourglass), The Sketch (pencil), Toadstools (basket), Cloudtop (harp).
 - Every world has a **pedestal** on the same spot. An opening shows that world's pedestal, with what lies on it now.
 - You carry one keepsake at most. The **swap button**, or a click on your own world's pedestal, exchanges it with what lies here, but not during a glide or a route. A keepsake on its own pedestal is returned, and stays there. Crossings bring along what you hold, and never swap.
-- The keepsakes have their own **count**: every crossing from the first taking to the last return. The **perfect count** is the sum of each keepsake's fewest crossings to its garden, as the muddle began. Your **best** is the fewest crossings over perfect of any finished muddle.
+- The keepsakes have their own **count**: every crossing from the first taking to the last return, less any that you take back. The **perfect count** is the sum of each keepsake's fewest crossings to its garden, as the muddle began. Your **best** is the fewest crossings over perfect of any finished muddle.
 - While you hold a keepsake, a **hint** is a shortest way to its garden by any openings, or the swap once you're there. With empty hands it leads to the nearest garden that you haven't visited, and after those to the nearest stray keepsake.
 - Once you've finished a muddle, **Muddle them again** draws a new one, which is one chain through all sixteen gardens. It resets only the keepsakes and their count. **Start again** brings back the first muddle, and keeps your best.
 - The notebook has a **drawing** of the keepsake that lies here, and of the one that you hold, beside the words that name it. A returned one has its sunburst. An empty pedestal and empty hands have none.
@@ -37,6 +37,8 @@ It's a web page that draws on a 2D canvas, written in Stet. Stet's pages are exp
 - Each press takes back one more, up to three in a row. The button is off during a glide or a route, and doesn't reach back past a reload, Start again, a new muddle or a change in another tab.
 - A garden or a passage that the crossing found is forgotten with it, and a round that it finished is unfinished again. Otherwise a round could take fewer than sixteen crossings.
 - A swap is never taken back, and what you hold comes with you. So after a swap the button is off in two cases: if the keepsakes' count and the crossings that they still need would come to less than the perfect count, and if that swap was the last return, whose score is final.
+
+**Open question:** should any swap end what can be taken back? The ticket doesn't list one, so it doesn't. But a player who's over perfect can then win crossings back, down to the perfect count, by crossing, swapping and taking the crossing back.
 
 ## The rules that it keeps
 
@@ -59,11 +61,15 @@ The proofs stop at the floats. Those measure a line's *passes*: which planes it 
 | The keepsake that you see is the one that you find | Only what the first row says about worlds | The real canvas against the plain painter: all sixteen keepsakes in person and through an opening, and a pedestal that's been emptied, changed or celebrated. Which pixels count as your own pedestal |
 | Every muddle can be finished | From any muddle and any world, going to each hinted garden and swapping there comes to an end, with all sixteen returned. A fresh one, begun in any garden, then takes just its perfect count. No finished muddle has a lower count. The first muddle and each that's drawn are one chain through all sixteen | That none of that panics. That the draws differ |
 | The keepsakes' score and hints | The count starts at the first taking, and goes up by one with each crossing until the last return. The last return leaves the lower of the old best and the crossings over perfect. A new muddle changes nothing else in the notebook, and Start again keeps only the best. A hint to a keepsake or its garden is a shortest way, the stray that it picks is a nearest one, and it never asks for a swap at a returned keepsake | All of that again against a plain model. That a hint to an unvisited garden picks a nearest one. The two dialogs, and the phone's layout |
+| Taking back a crossing puts you in the garden that you made it from | For one crossing and any number of swaps after it, the garden, the trail and the round's count are those from before it. With no swap it's never refused, and the whole notebook is as it was. A history offers the latest crossing first, and none after three in a row | Longer games, and just when a swap turns the button off, against a plain list of the crossings. That the page keeps its history in step, and drops it at a reload, Start again, a new muddle or another tab's change. That the button waits for a glide or a route, where you then stand, and what a screen reader is given |
+| Taking back never adds to a count | The keepsakes' count goes down by one if the crossing was counted there, and otherwise stays. No keepsake moves from the hand or a pedestal, and neither the best nor a finished muddle's count changes. The round's count goes down by one, which rests on the third check below | |
+| The notebook's drawings show just the keepsakes that its words name | Nothing | The real drawings against a plain painter, for all sixteen: lying, held and returned. That an empty pedestal and empty hands have none |
 
-Two things are checked at run time:
+Three things are checked at run time:
 
 - **A glide's path,** each time that one is planned. The pilot proposes shapes, and takes one only if it starts at the eye and crosses just what was seen or asked for. The proofs about glides rest on that check, and don't say that a path is found. If none is, a click says so, and a route stops where it is.
 - **A saved notebook,** when it's read. One that breaks a notebook's claims gives way to a fresh one. That refuses false routes, missing worlds, stray passages, keepsakes that are missing or doubled, and impossible counts. The whole walk isn't saved, so a careful forgery, such as a better score that's still possible, or a muddle that isn't one chain, is read back. The cards' routes are worked out from the saved map, so they're the shortest whichever version of the page saved it.
+- **The notebook that's gone back to,** each time that a crossing is taken back. It has to have just one crossing fewer. If it hadn't, the press would panic and change nothing.
 
 The plain painter in site/src/art/tracer.tests shares the page's shapes and colors, so it checks which world each thing belongs to, and not how it looks. It knows two patches of the Earth. It leaves out lamps' glows, reflections, a few oddly shaped plants and the edges of things.
 
@@ -84,15 +90,15 @@ The plain painter in site/src/art/tracer.tests shares the page's shapes and colo
 - A click anywhere in the box round a keepsake counts as a click on its pedestal. During a glide or a route, or once its keepsake is back, a click on your own pedestal does nothing. A double click swaps once.
 - A keepsake keeps its own colors in every world, and a returned one has a sunburst behind it.
 - "Everything in its place" opens only in the tab that made the last return, and only that tab announces a swap. A swap in one tab stops a glide in another, as a crossing does.
-- "Three in a row" counts presses, and only a crossing starts a new row, which may reach further back than the last one did. Quick presses all count, so a double click takes back two.
+- "Three in a row" counts presses, and only a crossing starts a new row, which may reach further back than the last one did. Quick presses all count, so a double click takes back two. A screen reader hears the garden's name, as it does after a crossing.
 - The drawings are beside the two lines above the swap button. The gardens' cards have only words.
 - On a phone the notebook's title comes after its buttons. Messages show over the picture.
 - If your device asks for reduced motion, the weather stands still and a glide becomes a cut.
 
 ## The code
 
-- site/src/rules/ has no vars or views. `worlds`, `keepsakes`, `muddle` and `notebook` have the game, `hoops`, `planes`, `camera`, `panes` and `pedestal` have the geometry, and `walking`, `pilot`, `flight` and `course` have the movement. `laws`, `sightlines` and `tidying` are all proofs.
-- site/src/art/ paints. Every world has the same `layout`, and `plantings` says what fills it. `curios` draws the keepsakes.
+- site/src/rules/ has no vars or views. `worlds`, `keepsakes`, `muddle`, `notebook` and `history` have the game, `hoops`, `planes`, `camera`, `panes` and `pedestal` have the geometry, and `walking`, `pilot`, `flight` and `course` have the movement. `laws`, `sightlines` and `tidying` are all proofs.
+- site/src/art/ paints. Every world has the same `layout`, and `plantings` says what fills it. `curios` draws the keepsakes, for the garden and the notebook alike.
 - site/src/ has the state (`journey`, `wanderer` and `keys`) and the views. `app` has the claims about the whole page.
 
 The page uses Stet's look, dialog, tabs, toasts, notices, tooltips and extra/gestures. It leaves out widgets/shortcuts, which hears presses while walking needs held keys, and extra/data_table, since the routes are a short list of cards with nothing to sort. The label over a view isn't a tooltip, because it follows a point on the canvas and not an element.
