@@ -44,34 +44,57 @@ It's a web page that draws on a 2D canvas, written in Stet. Stet's pages are exp
 
 The hoops are three ellipses in planes at right angles. The worlds are the sixteen elements of the Pauli group: the low openings multiply by X, Y and Z, and the high ones by −X, −Y and −Z.
 
-The proofs stop at the floats. Those measure a line's *passes*: which planes it goes through, in what order, and whether inside each rim. What follows from the passes is proved. That the measuring is right is only tested, and so is everything that the page paints or shows.
+The proofs are about the game's rules. These gaps are shared by all of them, and are only tested:
 
-| Rule | Proved | Only tested |
-|-|-|-|
-| The world that you see is the one that you reach | Steps that find the same passes as one look cross the same openings, and no step misses a plane or counts it twice. After a click that's accepted, the crossings ahead are just those on its line of sight. However its frames fall, a glide takes its crossings from the front of those, and has made them all when it lands | That steps do find the same passes, and that a walk reports all of its steps. That a glide lands, and makes each crossing as the eye goes through. Which line a pixel, the label or a click stands for, and that Enter and Space stand for a click at the middle. The real canvas's sky, hills, stars, ground, plants and weather, against a plain painter: all sixteen worlds from one place among the hoops, several views from outside them, which take in the sun and the Earth, and two from the air. With motion on, each of the nine kinds of weather in a view, and the snow at the start a second apart |
-| A walker is stopped just where a rim is drawn (see below) | Nothing | 360 walks from round the ring path and generated ones from anywhere, against a slow measure of the rims, and four on the real canvas |
-| Reversing your crossings leads back | For any list of crossings, from any world. A line that's walked backward reverses its crossings, if it finds its passes in reverse | That it does find them in reverse |
-| Stop, Go and Retrace do as they say, even in the middle of a glide | If a way down is found, Stop leaves no crossing ahead. What's ahead after Go or Retrace leads where that route does. A route is only given up if no path is found through its next opening | That one is always found. The buttons and keys, and that walking waits until a route is over |
-| Every world can be reached | From any other, in at most three crossings | That a path through each opening is found from wherever you are |
-| No seams show in midair | The four crossings round a line where two openings meet end in the world where they began. A line that passes two planes at once ends in the same world in either order, unless it's inside the cut hoop and outside the cutting one | That the shorter axis of a cut hoop lies inside the cutting one, so that this can't happen. That those are the only places where a seam could be, and that worlds only meet along a rim in the picture |
-| Overlaps lead somewhere else again | One opening never leads to the world that you're in. Two different hoops lead where no single opening does, and all three lead where no two do | |
-| Order matters | Swapping two different hoops in a pair of crossings changes where it ends | |
-| The notebook tells the truth | Each card's route leads from home to its world by passages on the map, and no such way is shorter. From home, Go's way is that same route. Home and the world that you're in are listed, none is listed twice, and the map joins only listed worlds. A crossing adds just its own world and passage, and the cards keep their order. Go has a way to every listed world, which keeps to the map and is as short as the map allows. Retrace's list ends at home, and a hint ends in an unvisited world. The round finishes when you're first home with all sixteen, and scores the crossings so far, which are at least sixteen. The page notes only crossings that a walk, a drag or a glide reported, and Start again waits for a yes | That every reported crossing is noted, and only once. That Retrace's list is your own crossings, in reverse. That the search for the shortest ways ends. Saving, and the message about a notebook that can't be read |
-| Each keepsake is in exactly one place | In every muddle, even one that's read from a save. A swap exchanges just the hand and this garden's pedestal, unless that keepsake is returned, and then it changes nothing. A crossing moves no keepsake from the hand or a pedestal. Nothing but the wanderer's one swap function swaps | That it waits until a glide or a route is over. The first muddle's list. What the notebook, the cards, the map and the label say, what a screen reader is given, and two tabs at once |
-| The keepsake that you see is the one that you find | Only what the first row says about worlds | The real canvas against the plain painter: all sixteen keepsakes in person and through an opening, and a pedestal that's been emptied, changed or celebrated. Which pixels count as your own pedestal |
-| Every muddle can be finished | From any muddle and any world, going to each hinted garden and swapping there comes to an end, with all sixteen returned. A fresh one, begun in any garden, then takes just its perfect count. No finished muddle has a lower count. The first muddle and each that's drawn are one chain through all sixteen | That none of that panics. That the draws differ |
-| The keepsakes' score and hints | The count starts at the first taking, and goes up by one with each crossing until the last return. The last return leaves the lower of the old best and the crossings over perfect. A new muddle changes nothing else in the notebook, and Start again keeps only the best. A hint to a keepsake or its garden is a shortest way, the stray that it picks is a nearest one, and it never asks for a swap at a returned keepsake | All of that again against a plain model. That a hint to an unvisited garden picks a nearest one. The two dialogs, and the phone's layout |
-| Taking back a crossing puts you in the garden that you made it from | For one crossing and any number of swaps after it, the garden, the trail and the round's count are those from before it. With no swap it's never refused, and the whole notebook is as it was. A history offers the latest crossing first, and none after three in a row | Longer games, and just when a swap turns the button off, against a plain list of the crossings. That the page keeps its history in step, and drops it at a reload, Start again, a new muddle or another tab's change. That the button waits for a glide or a route, where you then stand, and what a screen reader is given |
-| Taking back never adds to a count | The keepsakes' count goes down by one if the crossing was counted there, and otherwise stays. No keepsake moves from the hand or a pedestal, and neither the best nor a finished muddle's count changes. The round's count goes down by one, which rests on the third check below | |
-| The notebook's drawings show just the keepsakes that its words name | Nothing | The real drawings against a plain painter, for all sixteen: lying, held and returned. That an empty pedestal and empty hands have none |
+- **The measuring:** which hoops' planes a line goes through, in what order, and whether inside each rim.
+- **The page:** all that it paints, says and saves, that each button, key and click calls on the right rule, and that tabs keep in step. A click at the very edge of a view can go to another garden than its label names (see REVIEWS.md).
+- **Getting an answer:** that no rule panics, that a glide finds a path and lands, and that the search for a shortest way ends.
 
-Three things are checked at run time:
+### The hoops
 
-- **A glide's path,** each time that one is planned. The pilot proposes shapes, and takes one only if it starts at the eye and crosses just what was seen or asked for. The proofs about glides rest on that check, and don't say that a path is found. If none is, a click says so, and a route stops where it is.
-- **A saved notebook,** when it's read. One that breaks a notebook's claims gives way to a fresh one. That refuses false routes, missing worlds, stray passages, keepsakes that are missing or doubled, and impossible counts. The whole walk isn't saved, so a careful forgery, such as a better score that's still possible, or a muddle that isn't one chain, is read back. The cards' routes are worked out from the saved map, so they're the shortest whichever version of the page saved it.
-- **The notebook that's gone back to,** each time that a crossing is taken back. It has to have just one crossing fewer. If it hadn't, the press would panic and change nothing.
+- **The world that you see is the one that you reach.** Proved: a click's glide crosses just the openings on its line of sight, at any frame rate. Walking that line crosses them too, if its steps are measured as the whole line is. Only tested: that a glide makes each crossing at the moment that you go through.
+- **Reversing your crossings leads back.** Proved for any crossings, from any world. Walking a line backward reverses its crossings, if it's measured the same both ways.
+- **Every world can be reached.** Proved: from any other, in at most three crossings.
+- **No seams show in midair.** Proved: a small loop round a line where two openings meet ends in the world where it began. Only tested: that the hoops' shapes leave no other place for a seam, and that worlds meet only along a rim in the picture.
+- **Overlaps lead somewhere else again.** Proved: one opening always leads to another world. Two different hoops lead where no single opening does, and all three lead where no two do.
+- **Order matters.** Proved: openings of two different hoops lead elsewhere if you take them in the other order.
+- **Stop, Go and Retrace do as they say, even in a glide.** Proved: Stop leaves no crossing ahead, if there's a way down. The crossings that Go or Retrace plans end where its route does, and a route only gives up by itself if no path is found. Only tested: that walking waits until a route is over.
+- **A walker is stopped just where a rim is drawn.** Only tested, on 360 walks from the ring path and on generated ones.
 
-The plain painter in site/src/art/tracer.tests shares the page's shapes and colors, so it checks which world each thing belongs to, and not how it looks. It knows two patches of the Earth. It leaves out lamps' glows, reflections, a few oddly shaped plants and the edges of things.
+### The notebook
+
+- **It lists the worlds that you've visited.** Proved: a crossing adds just its own world and passage. Home and the world that you're in are listed, none is listed twice, the cards keep their order, and the map joins only listed worlds.
+- **It notes your own crossings.** Proved: they come only from a walk, a drag or a glide. Only tested: that each one is noted, and only once.
+- **Its routes work.** Proved: each card's route leads from Home to its world, and is as short as your map allows. So is Go's way to any listed world, which from Home is the card's route. Retrace ends at Home. Only tested: that Retrace makes your own crossings, in reverse.
+- **The round's score is right.** Proved: the round finishes when you're first home with all sixteen. Its score is the count at that moment, which is at least sixteen.
+- **Start again asks first, and keeps only your best.** Proved.
+
+### The keepsakes
+
+- **Each keepsake is in exactly one place.** Proved, even for a saved notebook. A swap exchanges just what you hold and what lies here, and never moves a returned keepsake. A crossing never swaps. Only tested: that a swap waits until a glide or a route is over.
+- **The keepsake that you see is the one that you find.** Only tested, for all sixteen, in person and through an opening.
+- **Every muddle can be finished.** Proved: the keepsakes' hints finish any muddle, from any garden. If it's one chain through all sixteen gardens, and you follow them from the first taking, they finish it in its perfect count. Only tested: that each muddle that you're given is one chain, that the first is the one listed above, and that new ones differ.
+- **The count and the best are right.** Proved: the count starts at the first taking, and goes up by one with each crossing until the last return. No muddle ends under its perfect count. The last return keeps the lower of your old best and your crossings over perfect, and a new muddle changes nothing else in the notebook. A best needn't have been walked, though, since taking back after a swap can win crossings back (see the open question above).
+- **Hints lead the right way.** Proved: while you hold a keepsake, the hint is a shortest way to its garden. With empty hands it leads to a garden that you haven't visited, and once there's none, by a shortest way to a nearest stray keepsake. It never asks for a swap at a returned one. Only tested: that the unvisited garden is a nearest one.
+- **The notebook's drawings show just the keepsakes that its words name.** Only tested, for all sixteen: lying, held and returned.
+
+### Taking back
+
+- **It puts you in the garden that you made the crossing from.** Proved for one crossing, whatever you've swapped since: the garden, the trail and the round's count are as they were. If you haven't swapped, it's never refused, and the whole notebook is as it was. Only tested: taking back several, and where you then stand.
+- **It never adds to a count.** Proved: the keepsakes' count goes down by one if the crossing was counted there, and otherwise stays. It swaps no keepsake, and changes neither your best nor a finished muddle's count. That the round's count goes down by one is checked at each press.
+- **Three in a row is the limit.** Proved. Only tested: the other times that the button is off, such as during a glide, or after a swap, a reload or another tab's change.
+
+### What's checked as it runs
+
+- **A glide's path,** each time that one is planned. It's only used if it starts where you are and crosses just what was seen or asked for, and the proofs about glides rest on that check. If no path is found, a click says so, and a route stops where it is.
+- **A saved notebook,** when it's read. One with a false route, a missing world, a stray passage, a missing or doubled keepsake or an impossible count gives way to a fresh one. The whole walk isn't saved, so a careful forgery, such as a better score that's still possible, or a muddle that isn't one chain, is read back. The cards' routes are worked out from the saved map, so they're the shortest whichever version of the page saved it.
+- **Taking back,** at each press. The notebook that it goes back to has to have just one crossing fewer. If it hadn't, the press would panic and change nothing.
+
+### How the picture is tested
+
+The real canvas is compared with a plain painter, in site/src/art/tracer.tests. That covers the sky, hills, stars, sun, ground, plants and weather: all sixteen worlds from one place among the hoops, several views from outside them, and two from the air. It also covers each kind of moving weather, the keepsakes, and a pedestal that's been emptied, changed or celebrated.
+
+The plain painter shares the page's shapes and colors, so it checks which world each thing belongs to, and not how it looks. It knows two patches of the Earth. It leaves out lamps' glows, reflections, a few oddly shaped plants and the edges of things.
 
 ## Choices where the brief is silent
 
