@@ -18,7 +18,7 @@ No real phone, screen reader or other browser was tried.
 - **Input:** a first visit in a window of 1280 by 800, at two device pixels to each of the page's, where a mouse can rest on half pixels. Rest it at (580.5, 420.5), on the Ruby rim, and click without moving. I sent the mouse's events through Chromium's debugging protocol.
 - **Right answer:** Toadstools, in 2 crossings. The label says "Toadstools", by high Azure and low Gold, and SPEC.md says that the world that's seen is always the one that's reached.
 - **What it did:** went to The Moon, in 3 crossings.
-- At (240.5, 420.5) the label says Lantern Night, and the click goes to The Dunes. At (449.5, 420.5) and (460.5, 420.5) the garden is right, but the crossings aren't the label's. I found those four along 630 pixels of one row, and all three of my random games met such a click once the mouse could rest between pixels. None of 386 clicks on whole pixels went wrong.
+- At (240.5, 420.5) the label says Lantern Night, and the click goes to The Dunes. At (449.5, 420.5) and (460.5, 420.5) the garden is right, but the crossings aren't the label's. I found those four along 630 pixels of one row. Three random games with the mouse between pixels each parted from the model, and the same three on whole pixels didn't, in 386 clicks on views.
 
 ### For the owner to decide
 
