@@ -9,6 +9,8 @@ const button = "Take it back"
 
 fn press(tab: BrowserTab) { tab.press_in(button, "enter") }
 
+fn swap(tab: BrowserTab) { tab.press_in(css("#swap"), "enter") }
+
 fn trail(tab: BrowserTab) -> List<Text> { tab.texts(css("#behind .crossing")) }
 
 // Some pixels from all over the picture, once the next frame has been painted.
@@ -151,6 +153,65 @@ test "a crossing on foot is taken back to the ring path, and the keepsakes' coun
   expect view(tab) == start
   cross(tab, ["low Ruby"])
   expect satchel(tab)[1] == "0 crossings, perfect is 30"
+}
+
+test "after a return, it's off, and a press changes nothing" {
+  tab = arrive_in_a_hurry()
+  tab.click("Take the sled")
+  cross(tab, ["low Ruby"])
+  swap(tab)
+  expect tab.is_disabled(button)
+  press(tab)
+  expect here(tab) == "Snowfall" and tally(tab) == "2 of 16 gardens, 1 crossing"
+  expect satchel(tab) == [
+    "1 of 16 returned",
+    "1 crossing, perfect is 30",
+    "The sled is back here.",
+    "You hold the anchor, which belongs in The Reef.",
+  ]
+}
+
+test "it's off after the first taking" {
+  tab = arrive_in_a_hurry()
+  cross(tab, ["low Gold"])
+  expect tab.is_enabled(button)
+  tab.click("Take the drum")
+  expect tab.is_disabled(button)
+}
+
+test "two wasted crossings can't be won back" {
+  set_time_limit(240s)
+  tab = arrive_in_a_hurry()
+  tab.click("Take the sled")
+  cross(tab, ["low Gold", "low Gold", "low Ruby"])
+  swap(tab)
+  cross(tab, ["low Azure"])
+  swap(tab)
+  press(tab)
+  expect here(tab) == "The Reef" and satchel(tab)[1] == "4 crossings, perfect is 30"
+
+  tab.click("Hints")
+  while not tab.is_visible("Everything in its place") {
+    if tab.is_visible(role(:dialog)) { tab.click("Keep wandering") } else { follow_hint(tab) }
+  }
+
+  expect tab.texts(css("dialog dd")) == ["32", "30", "2 over perfect"]
+}
+
+test "later crossings are taken back as far as the swap" {
+  tab = arrive_in_a_hurry()
+  tab.click("Take the sled")
+  cross(tab, ["low Ruby"])
+  swap(tab)
+  cross(tab, ["low Gold", "low Azure"])
+  press(tab)
+  expect here(tab) == "Sunflowers" and tally(tab) == "3 of 16 gardens, 2 crossings"
+  expect satchel(tab)[1] == "2 crossings, perfect is 30"
+  press(tab)
+  expect here(tab) == "Snowfall" and tally(tab) == "2 of 16 gardens, 1 crossing"
+  expect satchel(tab)[1] == "1 crossing, perfect is 30"
+  expect satchel(tab)[3] == "You hold the anchor, which belongs in The Reef."
+  expect tab.is_disabled(button)
 }
 
 test "it's off while a swap would give a keepsake a free ride, and on once that's swapped back" {
