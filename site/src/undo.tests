@@ -1,4 +1,7 @@
+import json
 import test_tabs { BrowserTab, TestColor, becomes_true, css, role, wait }
+import ./rules/notebook { Notebook }
+import ./rules/worlds { Opening, low }
 import ./visitor {
   arrive, arrive_in_a_hurry, cross, follow_hint, garden, here, hold, satchel, settle, tally, wheel,
 }
@@ -212,6 +215,53 @@ test "later crossings are taken back as far as the swap" {
   expect satchel(tab)[1] == "1 crossing, perfect is 30"
   expect satchel(tab)[3] == "You hold the anchor, which belongs in The Reef."
   expect tab.is_disabled(button)
+}
+
+// An errand goes where the hint says, so that some swaps are returns, and later ones are refused.
+type Move = step(Opening) | errand | swap | press
+type Moves = List<Move> where it.size <= 12
+
+test "whatever has been done, a press brings back the notebook from before a crossing, or is off" (
+  moves: Moves,
+) {
+  set_time_limit(240s)
+  tab = arrive_in_a_hurry()
+
+  // The notebook before each crossing since the last swap.
+  var earlier = List<Notebook>(), presses = 0
+  for move in [Move.step(low(:gold)), :swap] + moves + [:press] {
+    var book = saved_notebook(tab)
+    match move {
+      :step(_) | :errand => {
+        goal = book.muddle.held?.garden else :home
+        for opening in if move is :step(it) { [it] } else { book.here().route_to(goal) } {
+          earlier.push(saved_notebook(tab))
+          presses = 0
+          cross(tab, [opening.title()])
+        }
+      }
+      :swap => {
+        swap(tab)
+        if saved_notebook(tab) != book { earlier.clear() }
+      }
+      :press => {
+        press(tab)
+        if presses < 3 and earlier.pop() is some(before) {
+          book = before
+          presses += 1
+        }
+
+        expect saved_notebook(tab) == book
+      }
+    }
+
+    expect tab.is_enabled(button) == (presses < 3 and not earlier.is_empty())
+  }
+}
+
+fn saved_notebook(tab: BrowserTab) -> Notebook {
+  text = tab.stored(:local, "notebook") else return Notebook()
+  json.try_decode<Notebook>(text) else panic("what the page saves can be read")
 }
 
 test "it's off while a swap would give a keepsake a free ride, and on once that's swapped back" {

@@ -48,14 +48,11 @@ pub fn there_and_back(
   opening: Opening,
   swap_count: Size,
 ) -> Notebook? {
-  claim if result is some(book) {
-    book.here() == start.here()
-      and book.trail == start.trail
-      and book.crossing_count == start.crossing_count
-  }
+  // Whatever has been done since, nothing that the crossing led to is kept without it.
+  claim if result is some(book) { identical(book, start) }
 
-  // With no swap it's never refused, and leaves no trace.
-  claim if swap_count == 0 { result is some(book) and identical(book, start) }
+  // With no swap it's never refused.
+  claim if swap_count == 0 { result is not none }
 
   var book = copy start
   history.note_crossing(book)

@@ -246,7 +246,7 @@ pub fn Notebook.take_back(edit self, before: Notebook) -> Bool {
   require before.crossing_count == @crossing_count - 1
   claim result == (old self).can_take_back(before)
   claim if result {
-    identical(self, Notebook { ..before, muddle: @muddle, best: old @best })
+    identical(self, before)
   } else {
     identical(self, old self)
   }
