@@ -32,13 +32,11 @@ It's a web page that draws on a 2D canvas, written in Stet. Stet's pages are exp
 
 ### Taking back a crossing
 
-- **Take it back** takes back your latest crossing, however you made it. You're at once in the garden that you made it from, standing where a reload would put you, and the trail is as it was. It's saved, and it isn't itself a crossing.
+- **Take it back** takes back your latest crossing, however you made it. You're at once in the garden that you made it from, standing where a reload would put you, and the whole notebook is as it was just before that crossing, keepsakes included. It's saved, and it isn't itself a crossing.
 - The crossing comes off the round's count, and off the keepsakes' count if it was counted there.
 - Each press takes back one more, up to three in a row. The button is off during a glide or a route, and doesn't reach back past a reload, Start again, a new muddle or a change in another tab.
 - A garden or a passage that the crossing found is forgotten with it, and a round that it finished is unfinished again. Otherwise a round could take fewer than sixteen crossings.
-- A swap is never taken back, and what you hold comes with you. So after a swap the button is off in two cases: if the keepsakes' count and the crossings that they still need would come to less than the perfect count, and if that swap was the last return, whose score is final.
-
-**Open question:** should any swap end what can be taken back? The ticket doesn't list one, so it doesn't. But a player who's over perfect can then win crossings back, down to the perfect count, by crossing, swapping and taking the crossing back.
+- Any swap ends what can be taken back, whether you take a keepsake, put one down or exchange two. Later crossings can be taken back, as far as that swap. A swap that's refused ends nothing.
 
 ## The rules that it keeps
 
@@ -74,21 +72,22 @@ The proofs are about the game's rules. These gaps are shared by all of them, and
 - **Each keepsake is in exactly one place.** Proved, even for a saved notebook. A swap exchanges just what you hold and what lies here, and never moves a returned keepsake. A crossing never swaps. Only tested: that a swap waits until a glide or a route is over.
 - **The keepsake that you see is the one that you find.** Only tested, for all sixteen, in person and through an opening.
 - **Every muddle can be finished.** Proved: the keepsakes' hints finish any muddle, from any garden. If it's one chain through all sixteen gardens, and you follow them from the first taking, they finish it in its perfect count. Only tested: that each muddle that you're given is one chain, that the first is the one listed above, and that new ones differ.
-- **The count and the best are right.** Proved: the count starts at the first taking, and goes up by one with each crossing until the last return. No muddle ends under its perfect count. The last return keeps the lower of your old best and your crossings over perfect, and a new muddle changes nothing else in the notebook. A best needn't have been walked, though, since taking back after a swap can win crossings back (see the open question above).
+- **The count and the best are right.** Proved: the count starts at the first taking, and goes up by one with each crossing until the last return. No muddle ends under its perfect count. The last return keeps the lower of your old best and your crossings over perfect, and a new muddle changes nothing else in the notebook. A count or a best that an earlier version saved is kept as it is, even if crossings were won back for it.
 - **Hints lead the right way.** Proved: while you hold a keepsake, the hint is a shortest way to its garden. With empty hands it leads to a garden that you haven't visited, and once there's none, by a shortest way to a nearest stray keepsake. It never asks for a swap at a returned one. Only tested: that the unvisited garden is a nearest one.
 - **The notebook's drawings show just the keepsakes that its words name.** Only tested, for all sixteen: lying, held and returned.
 
 ### Taking back
 
-- **It puts you in the garden that you made the crossing from.** Proved for one crossing, whatever you've swapped since: the garden, the trail and the round's count are as they were. If you haven't swapped, it's never refused, and the whole notebook is as it was. Only tested: taking back several, and where you then stand.
-- **It never adds to a count.** Proved: the keepsakes' count goes down by one if the crossing was counted there, and otherwise stays. It swaps no keepsake, and changes neither your best nor a finished muddle's count. That the round's count goes down by one is checked at each press.
-- **Three in a row is the limit.** Proved. Only tested: the other times that the button is off, such as during a glide, or after a swap, a reload or another tab's change.
+- **It leaves the whole notebook as it was just before the crossing.** Proved for one crossing, keepsakes and best included. Only tested: taking back several, and where you then stand.
+- **Any swap ends it.** Proved for one crossing: it's refused if a swap has been made since, and never otherwise. Only tested: that the page tells the history of each swap.
+- **It never adds to a count.** Proved, given the check at each press (see below): the keepsakes' count goes down by one if the crossing was counted there, and otherwise stays. It swaps no keepsake, and changes neither your best nor a finished muddle's count.
+- **Three in a row is the limit.** Proved. Only tested: the other times that the button is off, such as during a glide, or after a reload or another tab's change.
 
 ### What's checked as it runs
 
 - **A glide's path,** each time that one is planned. It's only used if it starts where you are and crosses just what was seen or asked for, and the proofs about glides rest on that check. If no path is found, a click says so, and a route stops where it is.
 - **A saved notebook,** when it's read. One with a false route, a missing world, a stray passage, a missing or doubled keepsake or an impossible count gives way to a fresh one. The whole walk isn't saved, so a careful forgery, such as a better score that's still possible, or a muddle that isn't one chain, is read back. The cards' routes are worked out from the saved map, so they're the shortest whichever version of the page saved it.
-- **Taking back,** at each press. The notebook that it goes back to has to have just one crossing fewer. If it hadn't, the press would panic and change nothing.
+- **Taking back,** at each press. The notebook that it goes back to has to have just one crossing fewer, and the same keepsakes and best. If it hadn't, the press would panic and change nothing.
 
 ### How the picture is tested
 

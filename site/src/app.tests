@@ -238,6 +238,7 @@ test "at 390 by 800, with hints and both drawings, all eight buttons are on the 
   wait(1s)
   tab.tap("Swap the sled for the anchor")
   expect tab.bounding_boxes(css("{first_buttons}, .satchel canvas"))[..4] == boxes[..4]
+  cross(tab, ["low Gold"])
   tab.tap("Take it back")
-  expect here(tab) == "Home" and satchel(tab)[0] == "1 of 16 returned"
+  expect here(tab) == "Snowfall" and satchel(tab)[0] == "1 of 16 returned"
 }

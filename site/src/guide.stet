@@ -26,7 +26,7 @@ pub view Guide() {
     " undoes your latest crossing. You're back in the garden that you came from, the crossing comes off your counts, and anything that it found is forgotten. You can take back three in a row, but none from before a reload, Start again, a new muddle or a change in another tab."
   </p>
   <p>
-    "It waits until you've landed, and never undoes a swap. So a crossing stays if you've since made the last return, or a swap that would let you beat the perfect count."
+    "It waits until you've landed. Any swap ends what can be taken back, whether you take a keepsake, put one down or exchange two. Later crossings can be taken back, as far as that swap."
   </p>
   <h3>"The keepsakes"</h3>
   <p>

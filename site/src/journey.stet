@@ -17,7 +17,7 @@ pub live muddle = @book.muddle
 // This tab's own crossings. It isn't saved, so nothing is taken back past a reload.
 var history = History()
 
-pub live can_take_back = @history.latest() is some(before) and @book.can_take_back(before)
+pub live can_take_back = @history.latest() is not none
 
 // Whether the round has just been finished, in this tab.
 pub var is_celebrating = false
@@ -74,13 +74,20 @@ pub fn take_back() {
 
   // Another tab may have saved a change that this one hasn't heard of yet.
   shown = copy @book
-  if not @saved.change(it => it == shown and it.take_back(before)) { return }
+  is_taken = @saved.change(it => {
+    if it != shown { return false }
+    it.take_back(before)
+    true
+  })
+
+  if not is_taken { return }
   @history.note_taking_back()
   wanderer.return_to_start()
 }
 
 pub fn swap() {
   if not @saved.change(it => it.swap()) { return }
+  @history.note_swap()
   forget_dismissal()
   @announcement = names.swap_report(@muddle, @here)
   @is_admiring = @muddle.is_finished()

@@ -1,7 +1,8 @@
 import json
+import random
 import test_tabs { BrowserTab, TestColor, becomes_true, css, role, wait }
 import ./rules/notebook { Notebook }
-import ./rules/worlds { Opening, low }
+import ./rules/worlds { Hoop, Opening, high, low }
 import ./visitor {
   arrive, arrive_in_a_hurry, cross, follow_hint, garden, here, hold, satchel, settle, tally, wheel,
 }
@@ -9,6 +10,8 @@ import ./visitor {
 with test_tabs
 
 const button = "Take it back"
+
+const unearned: Str = embed "unearned.json"
 
 fn press(tab: BrowserTab) { tab.press_in(button, "enter") }
 
@@ -219,12 +222,21 @@ test "later crossings are taken back as far as the swap" {
 
 // An errand goes where the hint says, so that some swaps are returns, and later ones are refused.
 type Move = step(Opening) | errand | swap | press
-type Moves = List<Move> where it.size <= 12
 
-test "whatever has been done, a press brings back the notebook from before a crossing, or is off" (
-  moves: Moves,
-) {
+// A game takes seconds in a browser, so these are drawn from a few seeds.
+fn drawn_moves(seed: u64) -> List<Move> {
+  var rng = random.new(seed)
+  List.filled_by(24, _ => match rng.below(10) {
+    0..=2 => Move.step((Hoop.all.map(high) + Hoop.all.map(low))[rng.below(6)])
+    3 => :errand
+    4 | 5 => :swap
+    else => :press
+  })
+}
+
+test "whatever has been done, a press brings back the notebook from before a crossing, or is off" {
   set_time_limit(240s)
+  moves = drawn_moves(each(1, 2, 3, 4))
   tab = arrive_in_a_hurry()
 
   // The notebook before each crossing since the last swap.
@@ -264,16 +276,45 @@ fn saved_notebook(tab: BrowserTab) -> Notebook {
   json.try_decode<Notebook>(text) else panic("what the page saves can be read")
 }
 
-test "it's off while a swap would give a keepsake a free ride, and on once that's swapped back" {
+test "it stays off once a swap has been swapped back" {
   tab = arrive_in_a_hurry()
   tab.press_in(garden(), "enter")
   settle(tab)
-  tab.press_in("Take the rake", "enter")
+  for title in ["Take the rake", "Leave the rake"] {
+    tab.press_in(title, "enter")
+    press(tab)
+    expect tab.is_disabled(button) and here(tab) == "The Moon"
+  }
+}
+
+test "a swap that's refused ends nothing, in a glide or at a returned keepsake" {
+  tab = arrive_in_a_hurry()
+  tab.click("Take the sled")
+  cross(tab, ["low Ruby"])
+  swap(tab)
+  cross(tab, ["low Gold"])
+  tab.press_in("Go through low Gold", "enter")
+  swap(tab)
+  settle(tab)
+  swap(tab)
+  for world in ["Sunflowers", "Snowfall"] {
+    press(tab)
+    expect here(tab) == world
+  }
+
+  expect satchel(tab)[1] == "1 crossing, perfect is 30"
+}
+
+test "a notebook that was saved when a swap could outlast its crossing loads as it is" {
+  tab = arrive_in_a_hurry()
+  tab.store(:local, "notebook", unearned)
+  tab.reload()
+  expect tally(tab) == "1 of 16 gardens, 0 crossings"
+    and tab.is_visible("Your best: 0 over perfect")
+  expect satchel(tab)[..2] == ["1 of 16 returned", "0 crossings, perfect is 30"]
+  cross(tab, ["low Gold"])
   press(tab)
-  expect tab.is_disabled(button) and here(tab) == "The Moon"
-  tab.press_in("Leave the rake", "enter")
-  press(tab)
-  expect here(tab) == "Embers" and satchel(tab)[1] == "0 crossings, perfect is 30"
+  expect saved_notebook(tab) == json.try_decode<Notebook>(unearned)
 }
 
 test "it doesn't reach back past Start again, a new muddle or another tab's change" {
@@ -300,11 +341,10 @@ test "it doesn't reach back past Start again, a new muddle or another tab's chan
 test "a tab that hasn't heard of another's swap yet doesn't reach back past it" {
   tab = arrive_in_a_hurry()
   cross(tab, ["low Gold"])
-  for title in ["Take the drum", "Leave the drum"] { tab.press_in(title, "enter") }
-  left = tab.stored(:local, "notebook")
-  tab.press_in("Take the drum", "enter")
   expect tab.is_enabled(button)
-  tab.store(:local, "notebook", left, is_heard: false)
+  var elsewhere = saved_notebook(tab)
+  _ = elsewhere.swap()
+  tab.store(:local, "notebook", json.encode(elsewhere), is_heard: false)
   if each(false, true) {
     cross(tab, ["low Ruby"])
     press(tab)
@@ -312,7 +352,7 @@ test "a tab that hasn't heard of another's swap yet doesn't reach back past it" 
 
   press(tab)
   expect here(tab) == "Overgrown" and tally(tab) == "2 of 16 gardens, 1 crossing"
-  expect tab.is_visible("Take the drum") and tab.is_disabled(button)
+  expect tab.is_visible("Leave the drum") and tab.is_disabled(button)
 }
 
 test "taking back in one tab stops another's glide" {
@@ -343,4 +383,5 @@ test "the Guide explains the button" {
   tab = arrive_in_a_hurry()
   tab.click("Guide")
   expect tab.has_text(role(:tabpanel), "Take it back undoes your latest crossing.")
+  expect tab.has_text(role(:tabpanel), "Any swap ends what can be taken back")
 }

@@ -74,8 +74,10 @@ test "the drawings follow the words, through a taking, a crossing, a return and 
   tab.click("Swap the sled for the anchor")
   expect satchel(tab)[2] == "The sled is back here."
   expect shows(tab, "lying", :sled, is_returned: true) and shows(tab, "held", :anchor)
-  tab.click("Take it back")
+  cross(tab, ["low Ruby"])
   expect not has_drawing(tab, "lying") and shows(tab, "held", :anchor)
+  tab.click("Take it back")
+  expect shows(tab, "lying", :sled, is_returned: true) and shows(tab, "held", :anchor)
 }
 
 // Shows this notebook, as another tab's change would.

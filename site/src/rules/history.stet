@@ -1,13 +1,12 @@
 // The crossings that one tab may take back.
-import ./muddle
 import ./notebook { Notebook }
 import ./worlds { Opening }
 
 const most_in_a_row = 3
 
 pub type History {
-  // The notebook as it was before each crossing, oldest first. More than three are kept, since a
-  // new crossing starts a new row of presses.
+  // The notebook as it was before each crossing since the last swap, oldest first. More than three
+  // are kept, since a new crossing starts a new row of presses.
   bookmarks: List<Notebook> = [],
   // How many have been taken back since the last crossing was made.
   in_a_row: Size = 0,
@@ -27,6 +26,13 @@ pub fn History.note_crossing(edit self, take before: Notebook) {
 
   @bookmarks.push(before)
   @in_a_row = 0
+}
+
+// A swap that outlasted the crossing to its garden would have cost nothing to get to.
+pub fn History.note_swap(edit self) {
+  claim @bookmarks.is_empty() and @latest() is none
+
+  self = History()
 }
 
 pub fn History.note_taking_back(edit self) {
@@ -51,20 +57,24 @@ pub fn there_and_back(
   // Whatever has been done since, nothing that the crossing led to is kept without it.
   claim if result is some(book) { identical(book, start) }
 
-  // With no swap it's never refused.
-  claim if swap_count == 0 { result is not none }
+  // It's refused after any swap, unless that was refused itself, and never otherwise.
+  claim (result is none)
+    == (swap_count > 0 and not start.muddle.is_tidy(start.here().through(opening)))
 
   var book = copy start
   history.note_crossing(book)
   book.cross(opening)
   spec crossed = book
   for done in 0..swap_count {
-    invariant book.crossing_count == crossed.crossing_count
-    invariant done > 0 or identical(book, crossed)
+    invariant if done == 0 or crossed.muddle.is_tidy(crossed.here()) {
+      identical(book, crossed) and history.latest() is some(before) and identical(before, start)
+    } else {
+      history.latest() is none
+    }
 
-    _ = book.swap()
+    if book.swap() { history.note_swap() }
   }
 
-  proof muddle.only_a_swap_keeps_a_crossing(start.muddle, start.here())
-  if book.take_back(try history.latest()) { book } else { none }
+  book.take_back(try history.latest())
+  book
 }

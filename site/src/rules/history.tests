@@ -21,20 +21,19 @@ fn Game.cross(edit self, opening: Opening) {
 }
 
 fn Game.swap(edit self) {
-  if @book.swap() { @made.push(:swap) }
+  if not @book.swap() { return }
+  @history.note_swap()
+  @made.push(:swap)
 }
 
 fn Game.take_back(edit self) -> Bool {
   is_allowed = @presses < 3 and @made.last() is some(:crossing(_))
-  is_taken = if @history.latest() is some(before) { @book.take_back(before) } else { false }
-  expect is_taken == is_allowed
-  if is_taken {
-    @history.note_taking_back()
-    _ = @made.pop()
-    @presses += 1
-  }
-
-  is_taken
+  expect (@history.latest() is not none) == is_allowed
+  @book.take_back(@history.latest() else return false)
+  @history.note_taking_back()
+  _ = @made.pop()
+  @presses += 1
+  true
 }
 
 fn Game.play(edit self, step: Step) {
@@ -70,11 +69,32 @@ test "three in a row is the limit, and only a crossing starts a new row" {
   var game = Game()
   for _ in 0..6 { game.cross(low(:gold)) }
   expect List.filled_by(4, _ => game.take_back()) == [true, true, true, false]
-  game.play(:swap)
-  game.play(:swap)
-  expect not game.take_back()
 
   game.cross(low(:ruby))
   expect List.filled_by(4, _ => game.take_back()) == [true, true, true, false]
   expect game.book.crossing_count == 1 and game.book.here() == :jungle
+}
+
+test "a taking, a putting down and an exchange each end what can be taken back" {
+  var game = Game()
+  for opening in [low(:gold), low(:ruby), low(:ruby)] {
+    game.cross(opening)
+    game.swap()
+    expect not game.take_back()
+  }
+
+  expect game.book.muddle.held is none and game.book.muddle.count == 2
+}
+
+test "the crossing that led to the last return stays, but one after it can be taken back" {
+  var game = Game()
+  game.swap()
+  for _ in 0..4 { game.cross(low(:gold)) }
+  game.play(:errand(16))
+  expect not game.take_back()
+
+  // There's nothing left to swap, so this one is refused, and ends nothing.
+  game.cross(low(:gold))
+  game.swap()
+  expect game.take_back() and game.book.muddle.count == 34 and game.book.best == 4
 }

@@ -176,26 +176,6 @@ pub fn Muddle.after_crossing(self) -> Muddle {
   }
 }
 
-// The latest crossing was made from `origin`, when the muddle was `before`. Swaps since then stand,
-// so there's no result if they'd let it end under its perfect count, or have made its score final.
-pub fn Muddle.after_taking_back(self, before: Muddle, origin: World) -> Muddle? {
-  claim if result is some(it) { identical(self, Muddle { ..it, count: @count }) }
-
-  if @is_finished() and not before.is_finished() { return none }
-  was_counted = before.count is not none and not before.is_finished()
-  count = if was_counted and @count is some(so_far) { some(so_far - 1) } else { @count }
-  muddle = Muddle { ..copy self, count }
-  if muddle.adds_up(origin) { muddle } else { none }
-}
-
-pub proof fn only_a_swap_keeps_a_crossing(before: Muddle, origin: World) {
-  claim if before.adds_up(origin)
-      and before.after_crossing() returns next
-      and next.after_taking_back(before, origin) returns undone {
-    undone is some(it) and identical(it, before)
-  }
-}
-
 pub proof fn a_crossing_adds_up(muddle: Muddle, from: World, opening: Opening) {
   claim if muddle.adds_up(from) and muddle.after_crossing() returns next {
     next.adds_up(from.through(opening))

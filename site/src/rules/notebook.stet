@@ -236,38 +236,29 @@ pub fn Notebook.swap(edit self) -> Bool {
   true
 }
 
-pub fn Notebook.can_take_back(self, before: Notebook) -> Bool {
-  @muddle.after_taking_back(before.muddle, before.here()) is not none
-}
-
-// `before` is this notebook just before its latest crossing. Whatever that crossing found is
-// forgotten, or a round could take fewer crossings than there are worlds.
-pub fn Notebook.take_back(edit self, before: Notebook) -> Bool {
+// `before` is this notebook just before its latest crossing, with no swap since. Whatever that
+// crossing found is forgotten, or a round could take fewer crossings than there are worlds.
+pub fn Notebook.take_back(edit self, before: Notebook) {
   require before.crossing_count == @crossing_count - 1
-  claim result == (old self).can_take_back(before)
-  claim if result {
-    identical(self, before)
-  } else {
-    identical(self, old self)
-  }
+  require before.muddle.after_crossing() == @muddle and before.best == @best
+  claim identical(self, before)
 
   spec was_counted = before.muddle.count is not none and not before.muddle.is_finished()
-  claim if result and was_counted and old @muddle.count is some(count) {
+  claim if was_counted and old @muddle.count is some(count) {
     @muddle.count == count - 1
   } else {
     @muddle.count == old @muddle.count
   }
 
-  // It never adds to a count, moves a keepsake or changes a finished muddle's score.
+  // It never adds to a count, moves a keepsake, or changes the best or a finished muddle's score.
   claim @crossing_count <= old @crossing_count
   claim if @muddle.count is some(now) { old @muddle.count is some(was) and now <= was }
   claim @muddle.held == old @muddle.held and @muddle.perfect_count == old @muddle.perfect_count
   claim every world: World { @muddle.lying_in(world) == (old @muddle).lying_in(world) }
+  claim @best == old @best
   claim if (old @muddle).is_finished() { @muddle.count == old @muddle.count }
 
-  rewound = @muddle.after_taking_back(before.muddle, before.here()) else return false
-  self = Notebook { ..copy before, muddle: rewound, best: @best }
-  true
+  self = copy before
 }
 
 pub fn Notebook.muddle_again(edit self, seed: u64) {

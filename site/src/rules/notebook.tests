@@ -344,57 +344,14 @@ test "a crossing that's taken back leaves the notebook as it was, whatever it fo
   var model = Model { ..Model(), here: book.here() }
   for move in moves { play(edit book, edit model, move) }
   before = cross_from(edit book, opening)
-  expect book.take_back(before) and book == before
+  book.take_back(before)
+  expect book == before
 }
 
 test "taking back a round's last crossing brings back the whole trail, and unfinishes the round" {
   var book = after(perfect_round()[..15])
   before = cross_from(edit book, low(:azure))
   expect book.finished_in == 16 and book.trail.is_empty()
-  expect book.take_back(before)
+  book.take_back(before)
   expect book.finished_in is none and book.trail == perfect_round()[..15]
-}
-
-test "a crossing before the first taking comes off only the round's count" {
-  var book = Notebook()
-  before = cross_from(edit book, low(:ruby))
-  expect book.swap() and book.take_back(before)
-  expect book.here() == :home and book.crossing_count == 0
-  expect book.muddle.held == :anchor and book.muddle.count == 0
-}
-
-test "a return outlasts the crossing that led to it" {
-  var book = Notebook()
-  _ = book.swap()
-  before = cross_from(edit book, low(:ruby))
-  expect book.swap() and book.take_back(before)
-  expect book.muddle.is_tidy(:snow) and book.muddle.held == :anchor and book.muddle.count == 0
-
-  // The anchor is a crossing further from The Reef now, so nothing was gained.
-  expect book.muddle.crossings_needed(:home) == 30
-}
-
-test "a crossing stays if taking it back would beat the perfect count" {
-  // The kettle lies in Cloudtop, and this would carry it toward Home for nothing.
-  var book = after(World.home.route_to(:clouds)[..2])
-  before = cross_from(edit book, World.home.route_to(:clouds)[2])
-  _ = book.swap()
-  swapped = copy book
-  expect not book.take_back(before) and book == swapped
-  expect book.swap() and book.take_back(before)
-}
-
-test "the crossing that led to the last return stays, but one after it can be taken back" {
-  var book = Notebook()
-  _ = book.swap()
-  for _ in 0..4 { book.cross(low(:gold)) }
-  var before = copy book
-  while book.muddle.held is some(keepsake) {
-    for opening in book.here().route_to(keepsake.garden) { before = cross_from(edit book, opening) }
-    _ = book.swap()
-  }
-
-  expect not book.take_back(before)
-  before = cross_from(edit book, low(:gold))
-  expect book.take_back(before) and book.muddle.count == 34 and book.best == 4
 }
