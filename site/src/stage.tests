@@ -28,6 +28,22 @@ test "clicking a view leads to the world that its label names" {
   expect here(tab) == name
 }
 
+test "between two of the page's pixels, a click makes just the crossings on its label" {
+  set_time_limit(120s)
+  x = each(580.5, 240.5, 449.5)
+  tab = arrive_in_a_hurry()
+  tab.resize(1280, 800, pixel_ratio: 2.0)
+  wait(250ms)
+  tab.point_at(garden(), x, 420.5)
+  (name, way) = (tab.texts(css(".sight strong")), tab.texts(css(".sight .crossing")))
+  expect x != 580.5 or (name == ["Toadstools"] and way == ["high Azure", "low Gold"])
+  tab.pointer_down()
+  tab.pointer_up()
+  settle(tab)
+  expect [here(tab)] == name and tab.texts(css("#behind .crossing")) == way
+  expect tab.texts(css(".tally span")) == [way.size.with_noun("crossing", "crossings")]
+}
+
 test "looking back from another world, the label names home and the reversed route" {
   tab = arrive_in_a_hurry()
   click_at(tab, 0.0, 0.0)
