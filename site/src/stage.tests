@@ -524,3 +524,53 @@ test "with the pedestal at the middle of the picture, Enter or Space swaps" {
   tab.press(each("enter", "space"))
   expect tab.texts(css(".sight")) == ["Leave the sled"]
 }
+
+// Two places a hair apart, on either side of where the label changes along a line.
+fn edge_between(tab: BrowserTab, from: (F64, F64), to: (F64, F64)) -> List<(F64, F64)> {
+  var inside = from, outside = to
+  label = label_at(tab, inside)
+  expect label_at(tab, outside) != label
+  for _ in 0..11 {
+    halfway = ((inside.0 + outside.0) / 2.0, (inside.1 + outside.1) / 2.0)
+    if label_at(tab, halfway) == label { inside = halfway } else { outside = halfway }
+  }
+
+  [inside, outside]
+}
+
+// Lets go of the mouse's button, checks what that does against the label, and undoes it.
+fn expect_click_obeys_label(tab: BrowserTab) {
+  (way, is_swap) =
+    (tab.texts(css(".sight .crossing")), tab.texts(css(".sight")) == ["Take the sled"])
+  tab.pointer_up()
+  expect tab.texts(css("#ahead .crossing")) == way
+  expect tab.texts(css("#swap")) == [if is_swap { "Leave the sled" } else { "Take the sled" }]
+  tab.press("escape")
+  if is_swap { tab.press_in(css("#swap"), "enter") }
+  wait(750ms)
+}
+
+test "on either side of any edge of a view or of the pedestal, a click does what its label says" {
+  set_time_limit(240s)
+  from = each((0.0, 0.0), (0.14, 0.17), pedestal_from(walking.start, 0.5))
+  tab = arrive_in_a_hurry()
+  tab.resize(820, 420, pixel_ratio: 2.0)
+  wait(250ms)
+  for corner in [(-0.54, -0.48), (0.54, -0.48), (-0.54, 0.48), (0.54, 0.48)] {
+    for side in 0..2 {
+      label = label_at(tab, edge_between(tab, from, corner)[side])
+      tab.pointer_down()
+      expect tab.texts(css(".sight")) == label
+      expect_click_obeys_label(tab)
+    }
+  }
+}
+
+test "a press takes the label back from the keyboard, so that it names what the click will do" {
+  tab = arrive_in_a_hurry()
+  point(tab, -0.275, 0.22)
+  tab.press("tab")
+  expect tab.texts(css(".sight strong")) == ["The Moon"]
+  tab.pointer_down()
+  expect_click_obeys_label(tab)
+}
