@@ -45,12 +45,13 @@ The hoops are three ellipses in planes at right angles. The worlds are the sixte
 The proofs are about the game's rules. These gaps are shared by all of them, and are only tested:
 
 - **The measuring:** which hoops' planes a line goes through, in what order, and whether inside each rim.
-- **The page:** all that it paints, says and saves, that each button, key and click calls on the right rule, and that tabs keep in step. A click at the very edge of a view can go to another garden than its label names (see REVIEWS.md).
+- **The page:** all that it paints, says and saves, that each button, key and click calls on the right rule, and that tabs keep in step.
 - **Getting an answer:** that no rule panics, that a glide finds a path and lands, and that the search for a shortest way ends.
 
 ### The hoops
 
 - **The world that you see is the one that you reach.** Proved: a click's glide crosses just the openings on its line of sight, at any frame rate. Walking that line crosses them too, if its steps are measured as the whole line is. Only tested: that a glide makes each crossing at the moment that you go through.
+- **A click does what its label says.** Only tested, on both sides of the edges of views and of the pedestal, with the mouse between pixels.
 - **Reversing your crossings leads back.** Proved for any crossings, from any world. Walking a line backward reverses its crossings, if it's measured the same both ways.
 - **Every world can be reached.** Proved: from any other, in at most three crossings.
 - **No seams show in midair.** Proved: a small loop round a line where two openings meet ends in the world where it began. Only tested: that the hoops' shapes leave no other place for a seam, and that worlds meet only along a rim in the picture.
@@ -101,7 +102,7 @@ The plain painter shares the page's shapes and colors, so it checks which world 
 - The high openings can't be reached on foot, so a click carries you along the line of sight through the air. A line that grazes a rim is nudged to one through the same openings, and a glide that can't get clear brushes through the rim. Every world can also be reached on foot.
 - A walker is stopped just when their eye would go into a rim as it's drawn, which is a tube 48 cm thick. They halt within 5 cm of it, since sliding round it would change their line. A line that clears every rim is never stopped, and one that goes more than 2 mm into a rim always is. Plants and the pedestal stop nobody, and the garden's edge, 30 m out, turns a walker aside.
 - A stroll crosses nothing, and keeps 70 cm from the rims. It stops short where it has to, and is refused if it can't go a tenth of the way.
-- The label follows the mouse or the keyboard, whichever was used last. The keyboard's goes when the focus leaves the picture. While W is held its tip is on the horizon, so it's out of sight if R has tipped that out of the picture.
+- The label follows the mouse or the keyboard, whichever was used last, and pressing the mouse's button counts as using it. The keyboard's goes when the focus leaves the picture. While W is held its tip is on the horizon, so it's out of sight if R has tipped that out of the picture.
 - Esc or Stop comes down on the ring path, in the world that the glide has got to.
 - An opening shows its own world's weather all the way from the eye, so snow doesn't fall in front of a view where it isn't snowing.
 - A world counts as visited even if you only pass through it between two openings. Every crossing counts toward the score unless it's taken back, including those of Go and Retrace.
@@ -110,6 +111,7 @@ The plain painter shares the page's shapes and colors, so it checks which world 
 - Once the message about an unreadable notebook is dismissed, a reload doesn't repeat it. A tab that's already open keeps the notebook that it has, and says nothing.
 - "Muddle them again" stays in the notebook for as long as you have a best, even after Start again. If a muddle is under way, it asks first.
 - A click anywhere in the box round a keepsake counts as a click on its pedestal. During a glide or a route, or once its keepsake is back, a click on your own pedestal does nothing. A double click swaps once.
+- Two quick taps or clicks close together count as one, even on neighboring crossing buttons. "Take it back" is the exception.
 - A keepsake keeps its own colors in every world, and a returned one has a sunburst behind it.
 - "Everything in its place" opens only in the tab that made the last return, and only that tab announces a swap. A swap in one tab stops a glide in another, as a crossing does.
 - "Three in a row" counts presses, and only a crossing starts a new row, which may reach further back than the last one did. Quick presses all count, so a double click takes back two. A screen reader hears the garden's name, as it does after a crossing.

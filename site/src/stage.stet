@@ -81,6 +81,12 @@ fn fit(canvas: HTMLCanvasElement, quality: Resolution) {
   if canvas.height != down { canvas.height = down }
 }
 
+// A press aims too, since the keyboard may have taken the label. A finger gets none.
+fn press_pointer(event: PointerEvent) {
+  @aim = if event.touch { :nowhere } else { :pointer(event.x, event.y) }
+  @pointers.press(event)
+}
+
 fn move_pointer(event: PointerEvent) {
   if not event.touch { @aim = :pointer(event.x, event.y) }
   motion = @pointers.move(event) else return
@@ -101,7 +107,11 @@ fn open_menu(event: PointerEvent) {
 fn click(event: PointerEvent) {
   // The second half of a double click would undo whatever the first had begun, even on a button
   // that has since moved away.
-  if @was_tap and event.click_count < 2 { choose((event.x, event.y)) }
+  if not @was_tap or event.click_count >= 2 { return }
+
+  // The browser cuts a click's own position to whole pixels, which may be over an edge from the
+  // label's.
+  choose(if @aim is :pointer(x, y) { (x, y) } else { (event.x, event.y) })
 }
 
 fn press(event: KeyEvent) {
@@ -138,7 +148,7 @@ pub view Stage() {
     tabindex="0"
     aria-label="Three linked hoops, seen from {name_of(journey.here)}. Enter or Space goes to what's in the middle."
     on.mount={await animate(element)}
-    on.pointerdown={@pointers.press(event)}
+    on.pointerdown={press_pointer(event)}
     on.pointermove={move_pointer(event)}
     on.pointerup={@was_tap = @pointers.lift(event)}
     on.click={click(event)}
