@@ -1,0 +1,57 @@
+// What's on the screen, and where, in windows of many sizes.
+import test_tabs { BoundingBox, BrowserTab, css, open_blank_tab, role, wait }
+import ./visitor { follow_hint }
+
+with test_tabs
+
+fn arrive_in(width: Int, height: Int, has_touch: Bool) -> BrowserTab {
+  tab = open_blank_tab()
+  if has_touch { tab.add_touch_screen() }
+  tab.resize(width, height)
+  tab.set_frame_rate(4)
+  tab.set_reduced_motion(true)
+  tab.visit("/")
+  wait(500ms)
+  tab
+}
+
+fn is_within(inner: BoundingBox, outer: BoundingBox) -> Bool {
+  outer.x <= inner.x
+    and outer.y <= inner.y
+    and inner.x + inner.width <= outer.x + outer.width
+    and inner.y + inner.height <= outer.y + outer.height
+}
+
+fn crossing_buttons(tab: BrowserTab) -> List<BoundingBox> {
+  tab.bounding_boxes(css(".openings button"))
+}
+
+fn expect_buttons_in_place(tab: BrowserTab, began: [BoundingBox]) {
+  buttons = tab.bounding_boxes(css(".tally button, #swap, .openings button"))
+  notebook = tab.bounding_box(css("aside"))
+  expect buttons.size == 8 and buttons.all(it => is_within(it, notebook))
+  expect is_within(notebook, tab.bounding_box(css("html")))
+  expect crossing_buttons(tab) == began
+}
+
+test "on a phone the eight buttons stay put through a whole game, a reload and a new muddle" {
+  set_time_limit(240s)
+  tab = arrive_in(390, 800, has_touch: true)
+  expect tab.bounding_box(css("html")).height == 800.0
+  began = crossing_buttons(tab)
+  for control in ["Hints", "Take the sled"] { tab.tap(control) }
+  while tab.is_visible(css("#hint")) {
+    expect_buttons_in_place(tab, began)
+    expect is_within(tab.bounding_box(css(".advice")), tab.bounding_box(css("aside")))
+    follow_hint(tab)
+    while tab.is_visible(role(:dialog)) { tab.press("escape") }
+  }
+
+  expect tab.is_visible("You made the whole round in 30 crossings.")
+  expect_buttons_in_place(tab, began)
+  tab.reload()
+  expect_buttons_in_place(tab, began)
+  tab.tap("Muddle them again")
+  expect tab.is_visible("0 of 16 returned")
+  expect_buttons_in_place(tab, began)
+}
