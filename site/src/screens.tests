@@ -1,5 +1,8 @@
 // What's on the screen, and where, in windows of many sizes.
+import json
 import test_tabs { BoundingBox, BrowserTab, css, open_blank_tab, role, wait }
+import ./rules/notebook { Notebook }
+import ./rules/worlds { low }
 import ./visitor { follow_hint }
 
 with test_tabs
@@ -54,4 +57,39 @@ test "on a phone the eight buttons stay put through a whole game, a reload and a
   tab.tap("Muddle them again")
   expect tab.is_visible("0 of 16 returned")
   expect_buttons_in_place(tab, began)
+}
+
+// The notebook after each hint of two games. The second has a drawn muddle, and thousands of wasted
+// crossings.
+fn two_games(seed: u64) -> List<Notebook> {
+  var book = Notebook(), stages = List<Notebook>()
+  for wasted in [0, 9000] {
+    _ = book.swap()
+    for _ in 0..wasted { book.cross(low(:gold)) }
+    while book.hint() is some(hint) {
+      match hint {
+        :go(way) => for opening in way { book.cross(opening) }
+        :swap => _ = book.swap()
+      }
+
+      stages.push(book)
+    }
+
+    book.muddle_again(seed)
+  }
+
+  stages
+}
+
+test "whatever the notebook says, it moves no crossing button on a phone, either way up" {
+  set_time_limit(240s)
+  (width, height) = each((390, 800), (800, 390), (430, 930))
+  tab = arrive_in(width, height, has_touch: true)
+  began = crossing_buttons(tab)
+  tab.tap("Hints")
+  for book in two_games(u64(width)) {
+    tab.store(:local, "notebook", json.encode(book))
+    expect tab.is_visible("{book.entries.size} of 16 gardens")
+    expect_buttons_in_place(tab, began)
+  }
 }
