@@ -116,7 +116,7 @@ The plain painter shares the page's shapes and colors, so it checks which world 
 - "Everything in its place" opens only in the tab that made the last return, and only that tab announces a swap. A swap in one tab stops a glide in another, as a crossing does.
 - "Three in a row" counts presses, and only a crossing starts a new row, which may reach further back than the last one did. Quick presses all count, so a double click takes back two. A screen reader hears the garden's name, as it does after a crossing.
 - The drawings are beside the two lines above the swap button. The gardens' cards have only words.
-- On a phone the notebook's title comes after its buttons. Messages show over the picture.
+- On a phone the hints, the advice and the notebook's title come after its eight buttons, so that those stay put. At 390 by 800 all eight are on the first screen throughout the game. Messages show over the picture.
 - If your device asks for reduced motion, the weather stands still and a glide becomes a cut.
 
 ## The code

@@ -56,7 +56,7 @@ button.small:hover:enabled:not([aria-disabled=true]) {
 
 @media (orientation: portrait) {
   .toasts {
-    --toasts-inset: auto 1rem 53dvh auto;
+    --toasts-inset: auto 1rem 59dvh auto;
 
     max-width: calc(100vw - 2rem);
   }

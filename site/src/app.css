@@ -34,7 +34,7 @@ main {
 
 @media (orientation: portrait) {
   .page {
-    grid-template: 62dvh minmax(0, 1fr) / minmax(0, 1fr);
+    grid-template: 56dvh minmax(0, 1fr) / minmax(0, 1fr);
   }
 }
 

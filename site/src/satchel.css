@@ -35,9 +35,15 @@ p {
 
 @media (orientation: portrait), (max-height: 520px) {
   .satchel {
+    container-type: inline-size;
     row-gap: 0;
     padding: 0;
     border: 0;
+  }
+
+  /* In a narrow notebook this shrinks to keep to one line, for the same reason. */
+  .score {
+    font-size: min(1em, 4.4cqi);
   }
 
   button {

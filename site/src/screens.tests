@@ -83,7 +83,7 @@ fn two_games(seed: u64) -> List<Notebook> {
 
 test "whatever the notebook says, it moves no crossing button on a phone, either way up" {
   set_time_limit(240s)
-  (width, height) = each((390, 800), (800, 390), (430, 930))
+  (width, height) = each((390, 800), (800, 390), (360, 740))
   tab = arrive_in(width, height, has_touch: true)
   began = crossing_buttons(tab)
   tab.tap("Hints")

@@ -83,15 +83,38 @@ footer {
   margin-top: auto;
 }
 
-/* On a phone the buttons need the first screen, so the title comes after them. */
+/* On a phone the buttons need the first screen, and a place that doesn't move. So the title comes
+   after them, and so does whatever grows or shrinks in a game. */
 @media (orientation: portrait), (max-height: 520px) {
   aside {
     gap: 0.45rem;
     padding-top: 0.6rem;
   }
 
-  .tally, aside > :global(.satchel), .advice, .openings, .encore {
+  .tally, aside > :global(.satchel), .openings {
+    order: -2;
+  }
+
+  .advice, .encore {
     order: -1;
+  }
+
+  /* A long count takes two lines beside the button, and no more height. */
+  .tally {
+    grid-template-columns: max-content 1fr auto;
+  }
+
+  .tally span {
+    grid-area: 1 / 2 / 3;
+    align-self: center;
+    line-height: 1.1;
+    text-align: end;
+  }
+
+  .tally progress {
+    grid-column: 1;
+    width: 0;
+    min-width: 100%;
   }
 
   header {
