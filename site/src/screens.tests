@@ -3,7 +3,7 @@ import json
 import test_tabs { BoundingBox, BrowserTab, css, open_blank_tab, role, wait }
 import ./rules/notebook { Notebook }
 import ./rules/worlds { low }
-import ./visitor { follow_hint }
+import ./visitor { cross, follow_hint, garden, here, satchel, settle }
 
 with test_tabs
 
@@ -92,4 +92,49 @@ test "whatever the notebook says, it moves no crossing button on a phone, either
     expect tab.is_visible("{book.entries.size} of 16 gardens")
     expect_buttons_in_place(tab, began)
   }
+}
+
+// The garden's name, and each part of the trail, is in the picture and clear of the others.
+fn expect_readable_slips(tab: BrowserTab) {
+  picture = tab.bounding_box(garden())
+  parts = tab.bounding_boxes(
+    css(".whereabouts, .trail :is(p, button, .crossing), .trail div > span:not(.route)")
+  )
+
+  for i, part in parts {
+    expect is_within(part, picture) and not parts[..i].any(it => it.overlaps(part))
+  }
+}
+
+fn expect_room_for_all(tab: BrowserTab, width: Int) {
+  picture = tab.bounding_box(garden())
+  expect picture.width >= 240.0 and picture.height >= 160.0
+  expect not tab.overflows_horizontally(css("html, .page, main, aside, .trail, button.crossing"))
+  for it in tab.bounding_boxes(css("main, aside, button")) {
+    expect it.x >= 0.0 and it.x + it.width <= F64(width)
+  }
+
+  expect_readable_slips(tab)
+}
+
+test "at 568 by 320, the garden's name, the trail and Retrace can all be read" {
+  tab = arrive_in(568, 320, has_touch: each(false, true))
+  cross(tab, ["low Gold", "low Ruby", "low Azure"])
+  expect here(tab) == "The Moon" and tab.count(css("#behind .crossing")) == 3
+  expect tab.is_visible("Retrace my steps")
+  expect_readable_slips(tab)
+  expect_room_for_all(tab, 568)
+}
+
+test "at 320 by 256, there's a picture, and the game can be played by scrolling up and down" {
+  tab = arrive_in(320, 256, has_touch: false)
+  expect_room_for_all(tab, 320)
+  for control in ["Take the sled", "Go through low Ruby"] { tab.click(control) }
+  settle(tab)
+  expect here(tab) == "Snowfall"
+  expect_room_for_all(tab, 320)
+  for control in ["Swap the sled for the anchor", "Retrace my steps"] { tab.click(control) }
+  settle(tab)
+  expect here(tab) == "Home" and satchel(tab)[0] == "1 of 16 returned"
+  expect_room_for_all(tab, 320)
 }
