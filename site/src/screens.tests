@@ -138,3 +138,79 @@ test "at 320 by 256, there's a picture, and the game can be played by scrolling 
   expect here(tab) == "Home" and satchel(tab)[0] == "1 of 16 returned"
   expect_room_for_all(tab, 320)
 }
+
+// Each side of every width and height at which the layout changes, and some in between.
+const widths = [320, 400, 480, 559, 560, 600, 700, 820, 821, 1100]
+const heights = [256, 321, 420, 520, 521, 800]
+
+test "in any window from 320 by 256 up, there's room for the picture, the name and any trail" {
+  set_time_limit(240s)
+  tab = arrive_in(320, 256, has_touch: each(false, true))
+  for stage in 0..3 {
+    if stage == 1 {
+      // A long trail, which ends in the garden with the longest name.
+      var book = Notebook()
+      for i in 0..121 {
+        book.cross(low(if i % 3 == 0 { :gold } else if i % 3 == 1 { :ruby } else { :azure }))
+      }
+
+      for opening in book.here().route_to(:lanterns) { book.cross(opening) }
+      tab.store(:local, "notebook", json.encode(book))
+      expect here(tab) == "Lantern Night" and tab.count(css("#behind .crossing")) == 6
+    } else if stage == 2 {
+      tab.press_in("Retrace my steps", "enter")
+      expect tab.is_visible("Stop")
+    }
+
+    for width in widths {
+      for height in heights {
+        tab.resize(width, height)
+        expect_room_for_all(tab, width)
+      }
+    }
+  }
+}
+
+// A step scrolls to its target, and fails if something covers that.
+fn expect_to_reach(tab: BrowserTab, controls: [Str]) {
+  for control in controls { tab.hover(control) }
+  expect not tab.overflows_horizontally(css("html, .page, aside, dialog"))
+}
+
+test "in the smallest windows, the notebook's pages and the dialogs need no scrolling sideways" {
+  set_time_limit(240s)
+  (width, height) = each((320, 256), (560, 256), (320, 521))
+  tab = arrive_in(width, height, has_touch: each(false, true))
+  var book = two_games(1).last_where(it => it.muddle.held is not none) else panic("it was held")
+  tab.store(:local, "notebook", json.encode(book))
+  expect_to_reach(tab, ["Take it back", "Hints", "Go through low Azure", "Go to The Moon"])
+  tab.click(css("#swap"))
+  expect_to_reach(tab, [css("dialog button", text: "Muddle them again"), "Keep wandering"])
+  tab.press("escape")
+  for page in ["Map", "Guide"] {
+    tab.click(page)
+    expect_to_reach(tab, ["Muddle them again", "Start again"])
+  }
+
+  tab.click("Start again")
+  expect_to_reach(tab, ["Cancel", "Erase it"])
+}
+
+test "in the smallest windows, a message and a label are wholly in the picture" {
+  set_time_limit(120s)
+  (width, height) = each((320, 256), (560, 256), (568, 320), (320, 521))
+  tab = arrive_in(width, height, has_touch: false)
+  tab.store(:local, "notebook", "oops")
+  tab.reload()
+  wait(500ms)
+  (picture, toast) = (tab.bounding_box(garden()), tab.bounding_box(css(".toast")))
+  expect is_within(toast, picture)
+  expect not tab.bounding_boxes(css(".whereabouts, .trail")).any(it => it.overlaps(toast))
+
+  tab.click("OK")
+  wait(500ms)
+  for share in [0.3, 0.4, 0.45, 0.5, 0.6] {
+    tab.point_at(garden(), picture.width / 2.0, picture.height * share)
+    expect is_within(tab.bounding_box(css(".sight")), picture)
+  }
+}
