@@ -117,6 +117,7 @@ The plain painter shares the page's shapes and colors, so it checks which world 
 - "Three in a row" counts presses, and only a crossing starts a new row, which may reach further back than the last one did. Quick presses all count, so a double click takes back two. A screen reader hears the garden's name, as it does after a crossing.
 - The drawings are beside the two lines above the swap button. The gardens' cards have only words.
 - On a phone the hints, the advice and the notebook's title come after its eight buttons, so that those stay put. At 390 by 800 all eight are on the first screen throughout the game. Messages show over the picture.
+- In any window from 320 by 256 up, the picture is at least 240 by 160, and nothing scrolls sideways. The notebook narrows beside it, and goes below it in a window that's under 560 wide. If that's 420 high or less too, the whole page scrolls, from anywhere but the picture, where the wheel walks and a drag circles. In so small a picture a message can cover the name or the trail, until it goes or you dismiss it.
 - If your device asks for reduced motion, the weather stands still and a glide becomes a cut.
 
 ## The code

@@ -1,6 +1,7 @@
+/* The notebook narrows to leave the picture 240 pixels, and goes below it once it can't. */
 .page {
   display: grid;
-  grid-template: minmax(0, 1fr) / minmax(0, 1fr) 22.5rem;
+  grid-template: minmax(0, 1fr) / minmax(0, 1fr) min(22.5rem, 100% - 240px);
   height: 100dvh;
   color: var(--ink);
 }
@@ -32,9 +33,17 @@ main {
   max-width: min(22rem, 100% - 2rem);
 }
 
-@media (orientation: portrait) {
+@media (orientation: portrait), (max-width: 559px) {
   .page {
     grid-template: 56dvh minmax(0, 1fr) / minmax(0, 1fr);
+  }
+}
+
+/* That would leave the notebook a slit to scroll in, so here the whole page scrolls. */
+@media (max-width: 559px) and (max-height: 420px) {
+  .page {
+    grid-template-rows: 12rem auto;
+    height: auto;
   }
 }
 

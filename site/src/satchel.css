@@ -33,17 +33,20 @@ p {
   line-height: 1.125;
 }
 
-@media (orientation: portrait), (max-height: 520px) {
+@media (orientation: portrait), (max-width: 559px), (max-height: 520px) {
   .satchel {
-    container-type: inline-size;
     row-gap: 0;
     padding: 0;
     border: 0;
   }
 
-  /* In a narrow notebook this shrinks to keep to one line, for the same reason. */
+  /* In a narrow notebook the words shrink, and take no more lines. */
   .score {
     font-size: min(1em, 4.4cqi);
+  }
+
+  #lying, #held {
+    font-size: min(0.8rem, 3.8cqi);
   }
 
   button {

@@ -83,7 +83,7 @@ fn two_games(seed: u64) -> List<Notebook> {
 
 test "whatever the notebook says, it moves no crossing button on a phone, either way up" {
   set_time_limit(240s)
-  (width, height) = each((390, 800), (800, 390), (360, 740))
+  (width, height) = each((390, 800), (360, 740), (800, 390), (568, 320), (320, 700))
   tab = arrive_in(width, height, has_touch: true)
   began = crossing_buttons(tab)
   tab.tap("Hints")
@@ -150,8 +150,9 @@ test "in any window from 320 by 256 up, there's room for the picture, the name a
     if stage == 1 {
       // A long trail, which ends in the garden with the longest name.
       var book = Notebook()
-      for i in 0..121 {
-        book.cross(low(if i % 3 == 0 { :gold } else if i % 3 == 1 { :ruby } else { :azure }))
+      book.cross(low(:azure))
+      for i in 0..120 {
+        book.cross(low(if i % 2 == 0 { :gold } else { :ruby }))
       }
 
       for opening in book.here().route_to(:lanterns) { book.cross(opening) }

@@ -85,10 +85,12 @@ footer {
 
 /* On a phone the buttons need the first screen, and a place that doesn't move. So the title comes
    after them, and so does whatever grows or shrinks in a game. */
-@media (orientation: portrait), (max-height: 520px) {
+@media (orientation: portrait), (max-width: 559px), (max-height: 520px) {
   aside {
+    container-type: inline-size;
     gap: 0.45rem;
     padding-top: 0.6rem;
+    padding-inline: clamp(0.5rem, 50% - 10rem, 1.2rem);
   }
 
   .tally, aside > :global(.satchel), .openings {
@@ -97,6 +99,10 @@ footer {
 
   .advice, .encore {
     order: -1;
+  }
+
+  .tally, .openings p {
+    font-size: min(1em, 4.6cqi);
   }
 
   /* A long count takes two lines beside the button, and no more height. */

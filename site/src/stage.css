@@ -22,6 +22,7 @@ canvas.inviting {
   justify-items: center;
   gap: 0.15rem;
   width: max-content;
+  max-width: 100%;
   padding: 0.35rem 0.7rem 0.5rem;
   translate: calc(-1 * var(--tip)) calc(-100% - 12px);
   pointer-events: none;

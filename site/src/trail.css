@@ -32,8 +32,7 @@ p {
 @media (max-width: 820px), (max-height: 520px) {
   .trail {
     bottom: 0.5rem;
-    flex-wrap: nowrap;
-    gap: 0.5rem;
+    gap: 0.25rem 0.5rem;
     max-width: calc(100% - 1.2rem);
     padding: 0.35rem 0.6rem;
   }
@@ -42,8 +41,10 @@ p {
     display: none;
   }
 
+  /* The chips take a second row, and if they've less room than this, the button goes below. */
   #behind, #ahead {
-    min-width: 0;
+    flex: 1 1 12rem;
+    max-width: max-content;
   }
 
   .trail :global(.crossing) {
