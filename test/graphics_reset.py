@@ -71,9 +71,16 @@ class Tab:
         self.call("Browser.crashGpuProcess")
         expect_soon(lambda: self.run("restored > 0"), "the graphics didn't restart")
 
+    def wipe_canvases(self, is_told):
+        """Stands in for a browser that loses every canvas on the page, wherever it's kept."""
+        self.run(f"""for (const canvas of document.querySelectorAll("canvas")) {{
+            canvas.getContext("2d").reset()
+            if ({json.dumps(is_told)}) canvas.dispatchEvent(new Event("contextrestored"))
+        }}""")
+
     def expect_pictures(self, wanted):
         """Painting on and off the GPU differs by a few levels."""
-        assert all(len(set(it)) > 2 for it in wanted), "a picture was blank to begin with"
+        assert all(len(set(it)) > 2 for it in wanted), "a picture is blank"
 
         def differing():
             pairs = enumerate(zip(self.pictures(), wanted, strict=True))
@@ -115,6 +122,28 @@ def the_pictures_come_back_after_a_restart(tab):
     tab.expect_pictures(before)
 
 
+def every_canvas_comes_back_however_it_was_lost(tab):
+    for page in ["Map", "Routes"]:
+        tab.press(page)
+        before = tab.pictures()
+        if page == "Map":
+            tab.restart_graphics()
+            tab.expect_pictures(before)
+        tab.wipe_canvases(is_told=True)
+        tab.expect_pictures(before)
+
+
+def if_the_page_is_not_told_they_come_back_by_the_next_move(tab):
+    for move in ["Swap the sled for the anchor", "Go through low Ruby"]:
+        tab.wipe_canvases(is_told=False)
+        tab.press(move)
+        after = tab.pictures()
+
+        # They should be just as they are when they're painted afresh.
+        tab.wipe_canvases(is_told=True)
+        tab.expect_pictures(after)
+
+
 def main():
     if not CHROMIUM:
         with open(os.environ["SKIP_FILE"], "w") as reason:
@@ -125,6 +154,8 @@ def main():
     threading.Thread(target=server.serve_forever, daemon=True).start()
     with in_snowfall_with_the_sled(f"http://127.0.0.1:{server.server_port}/") as tab:
         the_pictures_come_back_after_a_restart(tab)
+        every_canvas_comes_back_however_it_was_lost(tab)
+        if_the_page_is_not_told_they_come_back_by_the_next_move(tab)
 
 
 main()
