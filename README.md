@@ -6,6 +6,7 @@ It's a web page that draws on a 2D canvas, written in Stet. Stet's pages are exp
 
     stet run --watch    # serves it, and prints the address
     stet test           # needs Node 22.15 or later, and Chromium
+    stet test --scripts # also restarts Chromium's graphics, and needs Python 3.10 or later
     stet prove
     stet release        # writes the site to site/dist
 
@@ -118,6 +119,7 @@ The plain painter shares the page's shapes and colors, so it checks which world 
 - The drawings are beside the two lines above the swap button. The gardens' cards have only words.
 - On a phone the hints, the advice and the notebook's title come after its eight buttons, so that those stay put. At 390 by 800 all eight are on the first screen throughout the game. Messages show over the picture.
 - In any window from 320 by 256 up, the picture is at least 240 by 160, and nothing scrolls sideways. The notebook narrows beside it, and goes below it in a window that's under 560 wide. If that's 420 high or less too, the whole page scrolls, from anywhere but the picture, where the wheel walks and a drag circles. In so small a picture a message can cover the name or the trail, until it goes or you dismiss it.
+- If the browser resets its graphics, the garden, the keepsakes' drawings and the gardens' little pictures come back by themselves. Chromium tells the page when that happens. In a browser that doesn't, they come back by your next crossing or swap.
 - If your device asks for reduced motion, the weather stands still and a glide becomes a cut.
 
 ## The code

@@ -5,7 +5,7 @@ import contextlib, functools, http.server, json, os, shutil, subprocess, sys, te
 CHROMIUM = os.environ.get("CHROME_PATH") or shutil.which("chromium")
 
 # These put the canvases on a GPU, which is drawn in software if the machine has none.
-FLAGS = """--headless --no-sandbox --remote-debugging-pipe --window-size=1280,800
+FLAGS = """--headless --no-sandbox --remote-debugging-pipe --window-size=820,560
     --force-prefers-reduced-motion --use-gl=angle --use-angle=swiftshader
     --enable-unsafe-swiftshader --ignore-gpu-blocklist --enable-gpu-rasterization""".split()
 

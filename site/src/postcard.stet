@@ -2,6 +2,7 @@
 import browser
 import ./art/picture
 import ./rules/worlds { World }
+import ./still
 
 pub view Postcard(world: World) {
   <canvas
@@ -9,11 +10,11 @@ pub view Postcard(world: World) {
     width="176"
     height="128"
     aria-hidden="true"
-    on.mount={paint(element, world)}
+    on.mount={await paint(element, world)}
   ></canvas>
 }
 
 fn paint(canvas: HTMLCanvasElement, world: World) {
-  pen = canvas.get_context("2d") else return
-  picture.paint_postcard(pen, world, F64(canvas.width), F64(canvas.height))
+  (width, height) = (F64(canvas.width), F64(canvas.height))
+  await still.keep_painted(canvas, pen => picture.paint_postcard(pen, world, width, height))
 }

@@ -24,6 +24,9 @@ var was_tap = false
 var aim = Aim.nowhere
 var size = (1.0, 1.0)
 
+// Whether the browser has reset its graphics since the last frame, which leaves the canvas black.
+var is_wiped = false
+
 // This camera measures in the page's pixels, as the pointer does, and not in the canvas's.
 live lens = Camera(wanderer.pose, @size.0, @size.1)
 
@@ -47,6 +50,7 @@ fn shows_pedestal(pixel: (F64, F64)) -> Bool {
 
 fn animate(canvas: HTMLCanvasElement) {
   pen = canvas.get_context("2d", alpha: false) else return
+  canvas.on_contextrestored(_ => @is_wiped = true)
   reduced_motion = window.match_media("(prefers-reduced-motion: reduce)")
   var quality = Resolution()
   var painted: picture.Scene? = none
@@ -60,8 +64,9 @@ fn animate(canvas: HTMLCanvasElement) {
       seconds: if reduced_motion.matches { 0.0 } else { last_frame / 1000.0 },
     }
 
-    if painted != scene { picture.paint(pen, scene) }
+    if painted != scene or @is_wiped { picture.paint(pen, scene) }
     painted = scene
+    @is_wiped = false
 
     now = await Window.next_frame()
     seconds = min(now - last_frame, longest_frame_ms) / 1000.0

@@ -2,6 +2,7 @@
 import browser
 import ./art/picture
 import ./rules/keepsakes { Keepsake }
+import ./still
 
 // The key gives each drawing a blank canvas of its own.
 pub view Vignette(keepsake: Keepsake, is_returned: Bool = false) {
@@ -10,11 +11,11 @@ pub view Vignette(keepsake: Keepsake, is_returned: Bool = false) {
     width="132"
     height="132"
     aria-hidden="true"
-    on.mount={paint(element, keepsake, is_returned)}
+    on.mount={await paint(element, keepsake, is_returned)}
   ></canvas>
 }
 
 fn paint(canvas: HTMLCanvasElement, keepsake: Keepsake, is_returned: Bool) {
-  pen = canvas.get_context("2d") else return
-  picture.paint_keepsake(pen, keepsake, is_returned, F64(canvas.width))
+  size = F64(canvas.width)
+  await still.keep_painted(canvas, pen => picture.paint_keepsake(pen, keepsake, is_returned, size))
 }
