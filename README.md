@@ -85,6 +85,14 @@ The proofs are about the game's rules. These gaps are shared by all of them, and
 - **It never adds to a count.** Proved, given the check at each press (see below): the keepsakes' count goes down by one if the crossing was counted there, and otherwise stays. It swaps no keepsake, and changes neither your best nor a finished muddle's count.
 - **Three in a row is the limit.** Proved. Only tested: the other times that the button is off, such as during a glide, or after a reload or another tab's change.
 
+### What's on the screen
+
+None of this is proved.
+
+- **A phone's eight buttons are on the first screen, and the crossing buttons stay put.** Tested through a whole game at 390 by 800, and at each stage of two games on five emulated touch screens.
+- **Every window from 320 by 256 up has room for the picture, the garden's name and the trail.** Tested in sixty sizes. The notebook's pages, the questions, the last return's dialog, a message and the label are tested in the smallest.
+- **The pictures come back after the graphics are reset.** test/graphics_reset.py restarts a real Chromium's graphics. A browser that doesn't tell the page is only imitated there.
+
 ### What's checked as it runs
 
 - **A glide's path,** each time that one is planned. It's only used if it starts where you are and crosses just what was seen or asked for, and the proofs about glides rest on that check. If no path is found, a click says so, and a route stops where it is.
@@ -112,7 +120,7 @@ The plain painter shares the page's shapes and colors, so it checks which world 
 - Once the message about an unreadable notebook is dismissed, a reload doesn't repeat it. A tab that's already open keeps the notebook that it has, and says nothing.
 - "Muddle them again" stays in the notebook for as long as you have a best, even after Start again. If a muddle is under way, it asks first.
 - A click anywhere in the box round a keepsake counts as a click on its pedestal. During a glide or a route, or once its keepsake is back, a click on your own pedestal does nothing. A double click swaps once.
-- Two quick taps or clicks close together count as one, even on neighboring crossing buttons. "Take it back" is the exception.
+- Two quick taps or clicks close together count as one, on the picture, the swap button or the crossing buttons, and even on neighboring buttons.
 - A keepsake keeps its own colors in every world, and a returned one has a sunburst behind it.
 - "Everything in its place" opens only in the tab that made the last return, and only that tab announces a swap. A swap in one tab stops a glide in another, as a crossing does.
 - "Three in a row" counts presses, and only a crossing starts a new row, which may reach further back than the last one did. Quick presses all count, so a double click takes back two. A screen reader hears the garden's name, as it does after a crossing.
@@ -126,6 +134,6 @@ The plain painter shares the page's shapes and colors, so it checks which world 
 
 - site/src/rules/ has no vars or views. `worlds`, `keepsakes`, `muddle`, `notebook` and `history` have the game, `hoops`, `planes`, `camera`, `panes` and `pedestal` have the geometry, and `walking`, `pilot`, `flight` and `course` have the movement. `laws`, `sightlines` and `tidying` are all proofs.
 - site/src/art/ paints. Every world has the same `layout`, and `plantings` says what fills it. `curios` draws the keepsakes, for the garden and the notebook alike.
-- site/src/ has the state (`journey`, `wanderer` and `keys`) and the views. `app` has the claims about the whole page.
+- site/src/ has the state (`journey`, `wanderer` and `keys`) and the views. `still` keeps the small pictures painted, and `app` has the claims about the whole page.
 
 The page uses Stet's look, dialog, tabs, toasts, notices, tooltips and extra/gestures. It leaves out widgets/shortcuts, which hears presses while walking needs held keys, and extra/data_table, since the routes are a short list of cards with nothing to sort. The label over a view isn't a tooltip, because it follows a point on the canvas and not an element.
