@@ -215,3 +215,14 @@ test "in the smallest windows, a message and a label are wholly in the picture" 
     expect is_within(tab.bounding_box(css(".sight")), picture)
   }
 }
+
+test "in the smallest window, the welcome home needs no scrolling sideways" {
+  set_time_limit(120s)
+  tab = arrive_in(320, 256, has_touch: each(false, true))
+  for _ in 0..4 {
+    cross(tab, ["low Gold", "low Ruby", "low Gold", "low Azure"])
+  }
+
+  expect_to_reach(tab, ["Start a new notebook", "Keep wandering"])
+  expect not tab.overflows_horizontally(css("dialog ol, dialog li"))
+}
