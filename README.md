@@ -90,7 +90,7 @@ The proofs are about the game's rules. These gaps are shared by all of them, and
 None of this is proved.
 
 - **A phone's eight buttons are on the first screen, and the crossing buttons stay put.** Tested through a whole game at 390 by 800, and at each stage of two games on five emulated touch screens.
-- **Every window from 320 by 256 up has room for the picture, the garden's name and the trail.** Tested in sixty sizes. The notebook's pages, the questions, the last return's dialog, a message and the label are tested in the smallest.
+- **Every window from 320 by 256 up has room for the picture, the garden's name and the trail.** Tested in sixty sizes. The notebook's pages, the dialogs, a message and the label are tested in the smallest.
 - **The pictures come back after the graphics are reset.** test/graphics_reset.py restarts a real Chromium's graphics. A browser that doesn't tell the page is only imitated there.
 
 ### What's checked as it runs

@@ -6,9 +6,10 @@ h2 {
   font-size: 1.8rem;
 }
 
+/* Four to a row, or fewer where the longest name wouldn't fit. */
 ol {
   display: grid;
-  grid-template-columns: repeat(4, 1fr);
+  grid-template-columns: repeat(auto-fill, minmax(max(4rem, 21%), 1fr));
   gap: 0.5rem;
   margin: 1rem 0;
   padding: 0;
