@@ -1,7 +1,6 @@
 import test_tabs { BrowserTab, TestColor, css, wait }
-import ./visitor {
-  arrive, arrive_in_a_hurry, cross, garden, here, hold, pixel, put_in, satchel, tally,
-}
+import ./saves { old_perfect_round, put_in, saved_text, spoil_notebook, store_text }
+import ./visitor { arrive, arrive_in_a_hurry, cross, garden, here, hold, pixel, satchel, tally }
 
 with test_tabs
 
@@ -41,7 +40,7 @@ test "on a phone, a long trail stays on the screen and below the hoops" {
 
 test "a saved notebook that can't be read gives a fresh one" {
   tab = arrive_in_a_hurry()
-  tab.store(:local, "notebook", "[oops")
+  store_text(tab, "[oops")
   tab.reload()
   cross(tab, ["low Ruby"])
   expect here(tab) == "Snowfall"
@@ -55,8 +54,8 @@ test "random use never breaks the page" {
 test "a saved trail that ends in a world with no entry gives a fresh notebook" {
   tab = arrive_in_a_hurry()
   cross(tab, ["low Ruby"])
-  saved = tab.stored(:local, "notebook") else panic("the crossing was saved")
-  tab.store(:local, "notebook", saved.replace(`"trail":[{"hoop":"ruby"`, `"trail":[{"hoop":"gold"`))
+  saved = saved_text(tab)
+  store_text(tab, saved.replace(`"trail":[{"hoop":"ruby"`, `"trail":[{"hoop":"gold"`))
   tab.reload()
   expect here(tab) == "Home" and tally(tab) == "1 of 16 gardens, 0 crossings"
 }
@@ -64,12 +63,6 @@ test "a saved trail that ends in a world with no entry gives a fresh notebook" {
 const message = "Your saved notebook couldn't be read, so this is a new one."
 
 fn is_told(tab: BrowserTab) -> Bool { tab.is_visible(message) }
-
-fn spoil_notebook(tab: BrowserTab) {
-  tab.store(:local, "notebook", "oops")
-  tab.reload()
-  wait(500ms)
-}
 
 fn arrive_with_unreadable_notebook() -> BrowserTab {
   tab = arrive_in_a_hurry()
@@ -103,7 +96,7 @@ test "once the message is dismissed it stays away, and the old text is still kep
   expect not is_told(tab)
   tab.reload()
   wait(500ms)
-  expect not is_told(tab) and tab.stored(:local, "notebook") == "oops"
+  expect not is_told(tab) and saved_text(tab) == "oops"
   cross(tab, ["low Ruby"])
   expect tab.stored(:local, "notebook.unread") == "oops"
 
@@ -123,7 +116,7 @@ test "dismissing the message doesn't stop a glide" {
 test "a tab that still has its notebook doesn't call it a new one, whatever is saved meanwhile" {
   tab = arrive_in_a_hurry()
   put_in(tab, :snow)
-  tab.store(:local, "notebook", "oops")
+  store_text(tab, "oops")
   wait(500ms)
   expect here(tab) == "Snowfall" and not is_told(tab)
 }
@@ -144,9 +137,9 @@ test "a crossing ends the message even if it can't be saved, and Start again doe
 test "a save with the sled in two places is unreadable, and a swap ends the message" {
   tab = arrive_in_a_hurry()
   tab.click("Take the sled")
-  saved = tab.stored(:local, "notebook") else panic("the swap was saved")
+  saved = saved_text(tab)
   doubled = saved.replace(`"pedestals":[`, `"pedestals":[["home","sled"],`)
-  tab.store(:local, "notebook", doubled)
+  store_text(tab, doubled)
   tab.reload()
   wait(500ms)
   expect is_told(tab) and satchel(tab)[2..] == ["The sled lies here.", "Your hands are empty."]
@@ -208,8 +201,6 @@ test "at 390 by 800, each button can be pressed while the message about the note
   expect tab.is_visible("Leave the sled")
 }
 
-const perfect_round: Str = embed "long_routes.json"
-
 test "at 390 by 800, with hints and both drawings, all eight buttons are on the first screen" {
   set_time_limit(120s)
   tab = arrive_in_a_hurry()
@@ -217,7 +208,7 @@ test "at 390 by 800, with hints and both drawings, all eight buttons are on the 
 
   // A finished round adds a line above the hints.
   if each(false, true) {
-    tab.store(:local, "notebook", perfect_round)
+    store_text(tab, old_perfect_round)
     expect tab.is_visible("You made the whole round in 16 crossings.")
   }
 

@@ -1,7 +1,7 @@
-import json
 import test_tabs { BrowserTab, css, role, wait }
 import ./rules/notebook { Notebook }
 import ./rules/worlds { low }
+import ./saves { store }
 import ./visitor {
   arrive, arrive_in_a_hurry, blueness, cross, follow_hint, garden, here, satchel, settle, tally,
 }
@@ -160,7 +160,7 @@ fn store_nearly_tidy(tab: BrowserTab) {
     if hint is :go(way) { book.cross(way[0]) } else { _ = book.swap() }
   }
 
-  tab.store(:local, "notebook", json.encode(book))
+  store(tab, book)
   wait(250ms)
 }
 

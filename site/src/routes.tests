@@ -1,12 +1,10 @@
 import test_tabs { BrowserTab, css, wait }
+import ./saves { old_perfect_round, store_text }
 import ./visitor { arrive_in_a_hurry, cross, here, lying_on_card, satchel, settle, tally }
 
 with test_tabs
 
 const perfect_lap: [Str; 4] = ["low Gold", "low Ruby", "low Gold", "low Azure"]
-
-// A perfect round, as it was saved by the page that gave Crystal a route of fourteen crossings.
-const long_routes: Str = embed "long_routes.json"
 
 fn route_on(tab: BrowserTab, name: Str) -> List<Text> {
   at = tab.texts(css(".entries h3")).find(name) else panic("{name} has no card")
@@ -34,7 +32,7 @@ test "a perfect round has short routes, even if it was saved with long ones" {
   set_time_limit(120s)
   tab = arrive_in_a_hurry()
   if each(false, true) {
-    tab.store(:local, "notebook", long_routes)
+    store_text(tab, old_perfect_round)
     tab.reload()
   } else {
     for _ in 0..4 { cross(tab, perfect_lap) }

@@ -1,7 +1,7 @@
-import test_tabs { BrowserTab, becomes_true, css, role, wait }
+import test_tabs { BrowserTab, css, wait }
+import ./saves { old_perfect_round, saved_text, store_text }
 import ./visitor {
   arrive, arrive_in_a_hurry, cross, follow_hint, garden, here, lying_on_card, satchel, settle,
-  tally,
 }
 
 with test_tabs
@@ -121,9 +121,9 @@ test "a double click makes one swap, and Start again is then offered, which undo
 test "a tab that hasn't heard of another's swap yet can't take the same keepsake" {
   tab = arrive_in_a_hurry()
   tab.click("Take the sled")
-  taken = tab.stored(:local, "notebook")
+  taken = saved_text(tab)
   tab.press_in("Leave the sled", "enter")
-  tab.store(:local, "notebook", taken, is_heard: false)
+  store_text(tab, taken, is_heard: false)
   tab.press_in("Take the sled", "enter")
   expect satchel(tab) == untouched and heard(tab) == "You left the sled. 0 of 16 returned."
 }
@@ -140,11 +140,9 @@ test "a swap in one tab stops another's glide, and is only announced where it wa
   expect heard(gliding) == "" and heard(swapping) == "You left the sled. 0 of 16 returned."
 }
 
-const perfect_round: Str = embed "long_routes.json"
-
 test "once every garden is visited, empty hands get a hint to the nearest stray keepsake" {
   tab = arrive_in_a_hurry()
-  tab.store(:local, "notebook", perfect_round)
+  store_text(tab, old_perfect_round)
   tab.click("Hints")
   expect tab.texts(css("#hint")) == ["Take the sled"]
   for _ in 0..3 { follow_hint(tab) }

@@ -1,8 +1,8 @@
 // What's on the screen, and where, in windows of many sizes.
-import json
 import test_tabs { BoundingBox, BrowserTab, css, open_blank_tab, role, wait }
 import ./rules/notebook { Notebook }
 import ./rules/worlds { low }
+import ./saves { spoil_notebook, store }
 import ./visitor { cross, follow_hint, garden, here, satchel, settle }
 
 with test_tabs
@@ -88,7 +88,7 @@ test "whatever the notebook says, it moves no crossing button on a phone, either
   began = crossing_buttons(tab)
   tab.tap("Hints")
   for book in two_games(u64(width)) {
-    tab.store(:local, "notebook", json.encode(book))
+    store(tab, book)
     expect tab.is_visible("{book.entries.size} of 16 gardens")
     expect_buttons_in_place(tab, began)
   }
@@ -156,7 +156,7 @@ test "in any window from 320 by 256 up, there's room for the picture, the name a
       }
 
       for opening in book.here().route_to(:lanterns) { book.cross(opening) }
-      tab.store(:local, "notebook", json.encode(book))
+      store(tab, book)
       expect here(tab) == "Lantern Night" and tab.count(css("#behind .crossing")) == 6
     } else if stage == 2 {
       tab.press_in("Retrace my steps", "enter")
@@ -183,7 +183,7 @@ test "in the smallest windows, the notebook's pages and the dialogs need no scro
   (width, height) = each((320, 256), (560, 256), (320, 521))
   tab = arrive_in(width, height, has_touch: each(false, true))
   var book = two_games(1).last_where(it => it.muddle.held is not none) else panic("it was held")
-  tab.store(:local, "notebook", json.encode(book))
+  store(tab, book)
   expect_to_reach(tab, ["Take it back", "Hints", "Go through low Azure", "Go to The Moon"])
   tab.click(css("#swap"))
   expect_to_reach(tab, [css("dialog button", text: "Muddle them again"), "Keep wandering"])
@@ -201,9 +201,7 @@ test "in the smallest windows, a message and a label are wholly in the picture" 
   set_time_limit(120s)
   (width, height) = each((320, 256), (560, 256), (568, 320), (320, 521))
   tab = arrive_in(width, height, has_touch: false)
-  tab.store(:local, "notebook", "oops")
-  tab.reload()
-  wait(500ms)
+  spoil_notebook(tab)
   (picture, toast) = (tab.bounding_box(garden()), tab.bounding_box(css(".toast")))
   expect is_within(toast, picture)
   expect not tab.bounding_boxes(css(".whereabouts, .trail")).any(it => it.overlaps(toast))

@@ -5,9 +5,10 @@ import ./rules/pilot
 import ./rules/space { Vec }
 import ./rules/walking
 import ./rules/worlds { low }
+import ./saves { put_in, store_text }
 import ./visitor {
-  cross, satchel, arrive, arrive_in_a_hurry, click_at, garden, here, hold, pixel, point, put_in,
-  settle, tally, wheel,
+  arrive, arrive_in_a_hurry, click_at, cross, garden, here, hold, pixel, point, satchel, settle,
+  tally, wheel,
 }
 
 with test_tabs
@@ -283,7 +284,7 @@ test "looking as far down as it goes, Enter strolls seven meters ahead" {
 // Holds each key for a frame, and sets off. Returns what the page shows then, and some of the
 // ground that's painted afterward.
 fn outcome(tab: BrowserTab, moves: Str, set_off: fn()) -> (Text, List<TestColor>) {
-  tab.store(:local, "notebook", none)
+  store_text(tab, none)
   tab.reload()
   wait(500ms)
   tab.press("tab")

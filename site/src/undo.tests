@@ -1,17 +1,16 @@
 import json
 import random
-import test_tabs { BrowserTab, TestColor, becomes_true, css, role, wait }
+import test_tabs { BrowserTab, TestColor, css, role, wait }
 import ./rules/notebook { Notebook }
 import ./rules/worlds { Hoop, Opening, high, low }
+import ./saves { old_unearned_return, saved_notebook, saved_text, store, store_text }
 import ./visitor {
-  arrive, arrive_in_a_hurry, cross, follow_hint, garden, here, hold, satchel, settle, tally, wheel,
+  arrive, arrive_in_a_hurry, cross, follow_hint, garden, here, satchel, settle, tally, wheel,
 }
 
 with test_tabs
 
 const button = "Take it back"
-
-const unearned: Str = embed "unearned.json"
 
 fn press(tab: BrowserTab) { tab.press_in(button, "enter") }
 
@@ -271,11 +270,6 @@ test "whatever has been done, a press brings back the notebook from before a cro
   }
 }
 
-fn saved_notebook(tab: BrowserTab) -> Notebook {
-  text = tab.stored(:local, "notebook") else return Notebook()
-  json.try_decode<Notebook>(text) else panic("what the page saves can be read")
-}
-
 test "it stays off once a swap has been swapped back" {
   tab = arrive_in_a_hurry()
   tab.press_in(garden(), "enter")
@@ -307,22 +301,22 @@ test "a swap that's refused ends nothing, in a glide or at a returned keepsake" 
 
 test "a notebook that was saved when a swap could outlast its crossing loads as it is" {
   tab = arrive_in_a_hurry()
-  tab.store(:local, "notebook", unearned)
+  store_text(tab, old_unearned_return)
   tab.reload()
   expect tally(tab) == "1 of 16 gardens, 0 crossings"
     and tab.is_visible("Your best: 0 over perfect")
   expect satchel(tab)[..2] == ["1 of 16 returned", "0 crossings, perfect is 30"]
   cross(tab, ["low Gold"])
   press(tab)
-  expect saved_notebook(tab) == json.try_decode<Notebook>(unearned)
+  expect saved_notebook(tab) == json.try_decode<Notebook>(old_unearned_return)
 }
 
 test "it doesn't reach back past Start again, a new muddle or another tab's change" {
   set_time_limit(120s)
   tab = arrive_in_a_hurry()
   tab.click("Take the sled")
-  saved = tab.stored(:local, "notebook") else panic("the swap was saved")
-  tab.store(:local, "notebook", saved.replace(`"crossing_count"`, `"best":2,"crossing_count"`))
+  saved = saved_text(tab)
+  store_text(tab, saved.replace(`"crossing_count"`, `"best":2,"crossing_count"`))
   cross(tab, ["low Gold", "low Gold"])
   expect tab.is_enabled(button)
   match each(0..3) {
@@ -344,7 +338,7 @@ test "a tab that hasn't heard of another's swap yet doesn't reach back past it" 
   expect tab.is_enabled(button)
   var elsewhere = saved_notebook(tab)
   _ = elsewhere.swap()
-  tab.store(:local, "notebook", json.encode(elsewhere), is_heard: false)
+  store(tab, elsewhere, is_heard: false)
   if each(false, true) {
     cross(tab, ["low Ruby"])
     press(tab)

@@ -1,10 +1,10 @@
-import json
 import test_tabs { BrowserTab, css, wait }
 import ./art/color { Color }
 import ./art/curios
 import ./art/drawing { Drawing, Point, fills, polygons_of }
 import ./art/plantings { Species }
 import ./rules/notebook { Notebook }
+import ./saves { store }
 import ./visitor { arrive_in_a_hurry, cross, satchel }
 
 with test_tabs
@@ -80,12 +80,6 @@ test "the drawings follow the words, through a taking, a crossing, a return and 
   expect shows(tab, "lying", :sled, is_returned: true) and shows(tab, "held", :anchor)
 }
 
-// Shows this notebook, as another tab's change would.
-fn store(tab: BrowserTab, book: Notebook) {
-  tab.store(:local, "notebook", json.encode(book))
-  wait(250ms)
-}
-
 test "each keepsake is drawn lying, held and returned, and its words don't move the buttons" {
   set_time_limit(240s)
   tab = arrive_in_a_hurry()
@@ -95,6 +89,7 @@ test "each keepsake is drawn lying, held and returned, and its words don't move 
     for is_after_swap in [false, true] {
       if is_after_swap { _ = book.swap() }
       store(tab, book)
+      wait(250ms)
       for (line, words) in [("lying", satchel(tab)[2]), ("held", satchel(tab)[3])] {
         if Keepsake.all.first_where(it => words.contains("he {it.name}")) is some(named) {
           expect shows(tab, line, named, is_returned: words.contains("back here"))

@@ -1,8 +1,5 @@
-// Steps and questions that the page tests share.
-import json
+// Steps and questions that the page tests share. Those about saved notebooks are in saves.tests.
 import test_tabs { BrowserTab, becomes_true, css, open_blank_tab, wait }
-import ./rules/notebook { Notebook }
-import ./rules/worlds { World }
 
 pub fn garden() -> Text { css("#garden") }
 
@@ -58,14 +55,6 @@ pub fn settle(tab: BrowserTab) {
 }
 
 pub fn tally(tab: BrowserTab) -> Text { tab.texts(css(".tally strong, .tally span")).join(", ") }
-
-// Puts the wanderer in a world without moving them, as another tab's walk would.
-pub fn put_in(tab: BrowserTab, world: World) {
-  var book = Notebook()
-  for opening in World.home.route_to(world) { book.cross(opening) }
-  tab.store(:local, "notebook", json.encode(book))
-  wait(250ms)
-}
 
 // Walks ahead by the wheel, which takes at most two meters at a time.
 pub fn wheel(tab: BrowserTab, meters: Int) {

@@ -1,7 +1,7 @@
 import test_tabs { BrowserTab, becomes_true, css, wait }
+import ./saves { put_in }
 import ./visitor {
-  arrive, arrive_in_a_hurry, click_at, drag, garden, here, pixel, point, put_in, settle, tally,
-  wheel,
+  arrive, arrive_in_a_hurry, click_at, drag, garden, here, pixel, point, settle, tally, wheel,
 }
 
 with test_tabs

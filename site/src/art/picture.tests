@@ -1,4 +1,3 @@
-import json
 import random
 import test_tabs { BrowserTab, TestColor, wait }
 import ../rules/course { Course }
@@ -8,7 +7,8 @@ import ../rules/notebook { Notebook }
 import ../rules/pedestal
 import ../rules/walking
 import ../rules/worlds { Opening, low }
-import ../visitor { arrive, arrive_in_a_hurry, drag, garden, put_in, wheel }
+import ../saves { put_in, store }
+import ../visitor { arrive, arrive_in_a_hurry, drag, garden, wheel }
 import ./color { Color }
 import ./sky { has_stars, has_sun, landmarks }
 import ./tracer { Dot, Part, Tracer }
@@ -314,7 +314,7 @@ test "an opening follows the swaps, and shows a pedestal that's empty, changed o
     for opening in book.here().route_to(here) { book.cross(opening) }
 
     // Nothing but the muddle changes here, and that has to be enough for a repaint.
-    tab.store(:local, "notebook", json.encode(book))
+    store(tab, book)
     wait(250ms)
     found = compare_display(tab, pose, here, book.muddle)
     expect found.has((shown, :pedestal))
