@@ -1,6 +1,8 @@
 import test_tabs { BrowserTab, TestColor, css, wait }
 import ./saves { old_perfect_round, put_in, saved_text, spoil_notebook, store_text }
-import ./visitor { arrive, arrive_in_a_hurry, cross, garden, here, hold, pixel, satchel, tally }
+import ./visitor {
+  arrive, arrive_in_a_hurry, cross, garden, here, hold, pixel, satchel, tally, wheel,
+}
 
 with test_tabs
 
@@ -22,7 +24,7 @@ test "walking through the hoops leaves home, and walking backward returns" {
 
 test "the wheel walks too, and a reload stays in the same world" {
   tab = arrive()
-  for _ in 0..11 { tab.scroll_by(garden(), 0.0, -160.0) }
+  wheel(tab, 22)
   reached = here(tab)
   tab.reload()
   wait(500ms)

@@ -3,12 +3,11 @@ import ./rules/notebook { Notebook }
 import ./rules/worlds { low }
 import ./saves { store }
 import ./visitor {
-  arrive, arrive_in_a_hurry, blueness, cross, follow_hint, garden, here, satchel, settle, tally,
+  arrive, arrive_in_a_hurry, blueness, cross, cross_laps, dialog_titles, figures, follow_hints,
+  garden, here, perfect_lap, satchel, settle, tally, tidy_up,
 }
 
 with test_tabs
-
-const lap: [Str; 4] = ["low Gold", "low Ruby", "low Gold", "low Azure"]
 
 test "the round ends at home, is celebrated once, and is remembered" {
   set_time_limit(120s)
@@ -16,12 +15,12 @@ test "the round ends at home, is celebrated once, and is remembered" {
     each((0, "16 crossings. That's a perfect round"), (2, "18 crossings. It can be done in 16."))
   tab = arrive_in_a_hurry()
   for _ in 0..detour { cross(tab, ["high Gold"]) }
-  for _ in 0..3 { cross(tab, lap) }
-  cross(tab, lap[..3])
+  cross_laps(tab, 3)
+  cross(tab, perfect_lap[..3])
   expect tab.is_visible("That's every garden. Now find your way home.")
   expect not tab.is_visible(role(:dialog))
 
-  cross(tab, lap[3..])
+  cross(tab, perfect_lap[3..])
   expect tab.has_text(role(:dialog), verdict) and tab.count(css("dialog li")) == 16
   autumn = tab.texts(css("dialog li")).find("Leaf Fall") else panic("every world is listed")
   expect blueness(tab, "dialog li:nth-child(1) canvas") > 40
@@ -37,10 +36,10 @@ test "a key that's still held from the last glide doesn't close the welcome, but
   set_time_limit(120s)
   key = each("enter", "space")
   tab = arrive_in_a_hurry()
-  for _ in 0..3 { cross(tab, lap) }
+  cross_laps(tab, 3)
 
   // This ends in Cloudtop, from which the view at the middle leads home.
-  cross(tab, lap[..3] + ["low Ruby", "low Gold"])
+  cross(tab, perfect_lap[..3] + ["low Ruby", "low Gold"])
   tab.reload()
   wait(500ms)
   tab.focus(garden())
@@ -60,11 +59,11 @@ test "a key that's still held from the last glide doesn't close the welcome, but
 test "a round whose last crossing is taken back is unfinished, and is welcomed home again" {
   set_time_limit(120s)
   tab = arrive_in_a_hurry()
-  for _ in 0..4 { cross(tab, lap) }
+  cross_laps(tab, 4)
   tab.click("Keep wandering")
   tab.press_in("Take it back", "enter")
   expect tab.is_visible("That's every garden. Now find your way home.")
-  cross(tab, lap[3..])
+  cross(tab, perfect_lap[3..])
   expect tab.has_text(role(:dialog), "16 crossings. That's a perfect round")
 }
 
@@ -92,29 +91,6 @@ test "starting again asks first, and drops a glide that's under way" {
 }
 
 const tidied = "Everything in its place"
-
-fn dialog_titles(tab: BrowserTab) -> List<Text> { tab.texts(css("dialog h2")) }
-
-fn figures(tab: BrowserTab) -> List<Text> { tab.texts(css("dialog dd")) }
-
-// Follows the hints until a dialog opens, and returns the last of them.
-fn follow_hints(tab: BrowserTab) -> Text {
-  var last = ""
-  while not tab.is_visible(role(:dialog)) {
-    last = tab.texts(css("#hint"))[0]
-    follow_hint(tab)
-  }
-
-  last
-}
-
-// The same, but it goes on past the welcome home.
-fn tidy_up(tab: BrowserTab) -> Text {
-  last = follow_hints(tab)
-  if dialog_titles(tab) != ["Home again"] { return last }
-  tab.click("Keep wandering")
-  follow_hints(tab)
-}
 
 test "crossings before the first taking don't count, and from The Moon the hints are perfect" {
   set_time_limit(240s)

@@ -1,10 +1,10 @@
 import test_tabs { BrowserTab, css, wait }
 import ./saves { old_perfect_round, store_text }
-import ./visitor { arrive_in_a_hurry, cross, here, lying_on_card, satchel, settle, tally }
+import ./visitor {
+  arrive_in_a_hurry, cross, cross_laps, here, lying_on_card, satchel, settle, tally,
+}
 
 with test_tabs
-
-const perfect_lap: [Str; 4] = ["low Gold", "low Ruby", "low Gold", "low Azure"]
 
 fn route_on(tab: BrowserTab, name: Str) -> List<Text> {
   at = tab.texts(css(".entries h3")).find(name) else panic("{name} has no card")
@@ -35,7 +35,7 @@ test "a perfect round has short routes, even if it was saved with long ones" {
     store_text(tab, old_perfect_round)
     tab.reload()
   } else {
-    for _ in 0..4 { cross(tab, perfect_lap) }
+    cross_laps(tab, 4)
     tab.click("Keep wandering")
   }
 

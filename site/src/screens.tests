@@ -1,22 +1,13 @@
 // What's on the screen, and where, in windows of many sizes.
-import test_tabs { BoundingBox, BrowserTab, css, open_blank_tab, role, wait }
+import test_tabs { BoundingBox, BrowserTab, css, wait }
 import ./rules/notebook { Notebook }
 import ./rules/worlds { low }
 import ./saves { spoil_notebook, store }
-import ./visitor { cross, follow_hint, garden, here, satchel, settle }
+import ./visitor {
+  arrive_in, cross, cross_laps, follow_hints_checking, garden, here, satchel, settle,
+}
 
 with test_tabs
-
-fn arrive_in(width: Int, height: Int, has_touch: Bool) -> BrowserTab {
-  tab = open_blank_tab()
-  if has_touch { tab.add_touch_screen() }
-  tab.resize(width, height)
-  tab.set_frame_rate(4)
-  tab.set_reduced_motion(true)
-  tab.visit("/")
-  wait(500ms)
-  tab
-}
 
 fn is_within(inner: BoundingBox, outer: BoundingBox) -> Bool {
   outer.x <= inner.x
@@ -44,10 +35,12 @@ test "on a phone the eight buttons stay put through a whole game, a reload and a
   began = crossing_buttons(tab)
   for control in ["Hints", "Take the sled"] { tab.tap(control) }
   while tab.is_visible(css("#hint")) {
-    expect_buttons_in_place(tab, began)
-    expect is_within(tab.bounding_box(css(".advice")), tab.bounding_box(css("aside")))
-    follow_hint(tab)
-    while tab.is_visible(role(:dialog)) { tab.press("escape") }
+    _ = follow_hints_checking(tab, () => {
+      expect_buttons_in_place(tab, began)
+      expect is_within(tab.bounding_box(css(".advice")), tab.bounding_box(css("aside")))
+    })
+
+    tab.press("escape")
   }
 
   expect tab.is_visible("You made the whole round in 30 crossings.")
@@ -127,7 +120,7 @@ test "at 568 by 320, the garden's name, the trail and Retrace can all be read" {
 }
 
 test "at 320 by 256, there's a picture, and the game can be played by scrolling up and down" {
-  tab = arrive_in(320, 256, has_touch: false)
+  tab = arrive_in(320, 256)
   expect_room_for_all(tab, 320)
   for control in ["Take the sled", "Go through low Ruby"] { tab.click(control) }
   settle(tab)
@@ -200,7 +193,7 @@ test "in the smallest windows, the notebook's pages and the dialogs need no scro
 test "in the smallest windows, a message and a label are wholly in the picture" {
   set_time_limit(120s)
   (width, height) = each((320, 256), (560, 256), (568, 320), (320, 521))
-  tab = arrive_in(width, height, has_touch: false)
+  tab = arrive_in(width, height)
   spoil_notebook(tab)
   (picture, toast) = (tab.bounding_box(garden()), tab.bounding_box(css(".toast")))
   expect is_within(toast, picture)
@@ -217,10 +210,7 @@ test "in the smallest windows, a message and a label are wholly in the picture" 
 test "in the smallest window, the welcome home needs no scrolling sideways" {
   set_time_limit(120s)
   tab = arrive_in(320, 256, has_touch: each(false, true))
-  for _ in 0..4 {
-    cross(tab, ["low Gold", "low Ruby", "low Gold", "low Azure"])
-  }
-
+  cross_laps(tab, 4)
   expect_to_reach(tab, ["Start a new notebook", "Keep wandering"])
   expect not tab.overflows_horizontally(css("dialog ol, dialog li"))
 }

@@ -5,7 +5,8 @@ import ./rules/notebook { Notebook }
 import ./rules/worlds { Hoop, Opening, high, low }
 import ./saves { old_unearned_return, saved_notebook, saved_text, store, store_text }
 import ./visitor {
-  arrive, arrive_in_a_hurry, cross, follow_hint, garden, here, satchel, settle, tally, wheel,
+  arrive, arrive_in_a_hurry, cross, dialog_titles, figures, follow_hint, follow_hints, garden, here,
+  satchel, settle, tally, tidy_up, wheel,
 }
 
 with test_tabs
@@ -70,10 +71,10 @@ test "it comes off the keepsakes' count too, which can then end up perfect" {
 
   tab.click("Swap the sled for the anchor")
   tab.click("Hints")
-  while not tab.is_visible(role(:dialog)) { follow_hint(tab) }
+  _ = follow_hints(tab)
   tab.click("Keep wandering")
   follow_hint(tab)
-  expect tab.texts(css("dialog dd")) == ["30", "30", "0 over perfect"]
+  expect figures(tab) == ["30", "30", "0 over perfect"]
   tab.press("escape")
   expect tab.is_disabled(button)
 }
@@ -196,11 +197,9 @@ test "two wasted crossings can't be won back" {
   expect here(tab) == "The Reef" and satchel(tab)[1] == "4 crossings, perfect is 30"
 
   tab.click("Hints")
-  while not tab.is_visible("Everything in its place") {
-    if tab.is_visible(role(:dialog)) { tab.click("Keep wandering") } else { follow_hint(tab) }
-  }
-
-  expect tab.texts(css("dialog dd")) == ["32", "30", "2 over perfect"]
+  _ = tidy_up(tab)
+  expect dialog_titles(tab) == ["Everything in its place"]
+  expect figures(tab) == ["32", "30", "2 over perfect"]
 }
 
 test "later crossings are taken back as far as the swap" {

@@ -1,17 +1,33 @@
 // Steps and questions that the page tests share. Those about saved notebooks are in saves.tests.
-import test_tabs { BrowserTab, becomes_true, css, open_blank_tab, wait }
+import test_tabs { BrowserTab, becomes_true, css, open_blank_tab, role, wait }
+
+// Four of these make a perfect round.
+pub const perfect_lap: [Str; 4] = ["low Gold", "low Ruby", "low Gold", "low Azure"]
 
 pub fn garden() -> Text { css("#garden") }
 
-// Every frame is really painted, so the tests use a small window and few frames.
-pub fn arrive() -> BrowserTab {
+// A first visit. Every frame is really painted, so the tests use few frames. A hurry asks for
+// reduced motion, in every tab, so each crossing takes three frames and not several seconds.
+pub fn arrive_in(
+  width: Int,
+  height: Int,
+  has_touch: Bool = false,
+  is_in_a_hurry: Bool = true,
+) -> BrowserTab {
   tab = open_blank_tab()
-  tab.resize(820, 420)
+  if has_touch { tab.add_touch_screen() }
+  tab.resize(width, height)
   tab.set_frame_rate(4)
+  if is_in_a_hurry { tab.set_reduced_motion(true) }
   tab.visit("/")
   wait(500ms)
   tab
 }
+
+// Most tests use a small window, which is quick to paint.
+pub fn arrive() -> BrowserTab { arrive_in(820, 420, is_in_a_hurry: false) }
+
+pub fn arrive_in_a_hurry() -> BrowserTab { arrive_in(820, 420) }
 
 pub fn here(tab: BrowserTab) -> Text { tab.texts(css("#here")).join("") }
 
@@ -38,16 +54,13 @@ pub fn click_at(tab: BrowserTab, x: F64, y: F64) {
   tab.pointer_up()
 }
 
-// With reduced motion, each crossing takes three frames and not several seconds.
-pub fn arrive_in_a_hurry() -> BrowserTab {
-  tab = arrive()
-  tab.set_reduced_motion(true)
-  tab
-}
-
 pub fn cross(tab: BrowserTab, openings: [Str]) {
   for opening in openings { tab.press_in("Go through {opening}", "enter") }
   settle(tab)
+}
+
+pub fn cross_laps(tab: BrowserTab, count: Int) {
+  for _ in 0..count { cross(tab, perfect_lap) }
 }
 
 pub fn settle(tab: BrowserTab) {
@@ -92,6 +105,11 @@ pub fn lying_on_card(tab: BrowserTab, name: Str) -> Text {
   tab.texts(css(".entries .lying"))[at]
 }
 
+pub fn dialog_titles(tab: BrowserTab) -> List<Text> { tab.texts(css("dialog h2")) }
+
+// The count, the perfect count and the best, in "Everything in its place".
+pub fn figures(tab: BrowserTab) -> List<Text> { tab.texts(css("dialog dd")) }
+
 // Does what the hint says: all of its crossings, or else the swap.
 pub fn follow_hint(tab: BrowserTab) {
   way = tab.texts(css("#hint .crossing"))
@@ -100,4 +118,29 @@ pub fn follow_hint(tab: BrowserTab) {
   } else {
     cross(tab, way.map(it => it[..]))
   }
+}
+
+// Follows the hints until a dialog opens, and returns the last of them.
+pub fn follow_hints(tab: BrowserTab) -> Text {
+  follow_hints_checking(tab, () => {})
+}
+
+// The same, with a check before each hint.
+pub fn follow_hints_checking(tab: BrowserTab, check: fn()) -> Text {
+  var last = ""
+  while not tab.is_visible(role(:dialog)) {
+    check()
+    last = tab.texts(css("#hint"))[0]
+    follow_hint(tab)
+  }
+
+  last
+}
+
+// Follows the hints past the welcome home, to the last return.
+pub fn tidy_up(tab: BrowserTab) -> Text {
+  last = follow_hints(tab)
+  if dialog_titles(tab) != ["Home again"] { return last }
+  tab.click("Keep wandering")
+  follow_hints(tab)
 }

@@ -84,7 +84,7 @@ test "a pinch between the glides of a route doesn't change where it ends" {
 test "a drag that circles among the hoops makes the crossing on its way" {
   (from, to, world) = each((-0.5, 0.5, "Snowfall"), (0.5, -0.5, "Overgrown"))
   tab = arrive_in_a_hurry()
-  for _ in 0..8 { tab.scroll_by(garden(), 0.0, -160.0) }
+  wheel(tab, 16)
   expect here(tab) == "Home"
   point(tab, from, 0.3)
   tab.pointer_down()
