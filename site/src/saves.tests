@@ -3,6 +3,7 @@ import json
 import test_tabs { BrowserTab, wait }
 import ./rules/notebook { Notebook }
 import ./rules/worlds { World }
+import ./visitor { arrive_in_a_hurry, cross }
 
 // A perfect round, as it was saved by the page that gave Crystal a route of fourteen crossings.
 // That was before there were keepsakes.
@@ -47,3 +48,14 @@ pub fn spoil_notebook(tab: BrowserTab) {
   tab.reload()
   wait(500ms)
 }
+
+pub fn arrive_with_unreadable_notebook() -> BrowserTab {
+  tab = arrive_in_a_hurry()
+  cross(tab, ["low Gold"])
+  spoil_notebook(tab)
+  tab
+}
+
+pub const unreadable_message = "Your saved notebook couldn't be read, so this is a new one."
+
+pub fn is_told(tab: BrowserTab) -> Bool { tab.is_visible(unreadable_message) }

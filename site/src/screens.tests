@@ -2,12 +2,20 @@
 import test_tabs { BoundingBox, BrowserTab, css, wait }
 import ./rules/notebook { Notebook }
 import ./rules/worlds { low }
-import ./saves { spoil_notebook, store }
+import ./saves {
+  arrive_with_unreadable_notebook, is_told, old_perfect_round, spoil_notebook, store, store_text,
+}
 import ./visitor {
-  arrive_in, cross, cross_laps, follow_hints_checking, garden, here, satchel, settle,
+  arrive_in, arrive_in_a_hurry, cross, cross_laps, follow_hints_checking, garden, here, hold,
+  satchel, settle,
 }
 
 with test_tabs
+
+// Take it back, the swap button and the six crossing buttons.
+const eight_buttons = ".tally button, #swap, .openings button"
+
+const opening_titles = ["high Gold", "high Ruby", "high Azure", "low Gold", "low Ruby", "low Azure"]
 
 fn is_within(inner: BoundingBox, outer: BoundingBox) -> Bool {
   outer.x <= inner.x
@@ -21,7 +29,7 @@ fn crossing_buttons(tab: BrowserTab) -> List<BoundingBox> {
 }
 
 fn expect_buttons_in_place(tab: BrowserTab, began: [BoundingBox]) {
-  buttons = tab.bounding_boxes(css(".tally button, #swap, .openings button"))
+  buttons = tab.bounding_boxes(css(eight_buttons))
   notebook = tab.bounding_box(css("aside"))
   expect buttons.size == 8 and buttons.all(it => is_within(it, notebook))
   expect is_within(notebook, tab.bounding_box(css("html")))
@@ -85,6 +93,95 @@ test "whatever the notebook says, it moves no crossing button on a phone, either
     expect tab.is_visible("{book.entries.size} of 16 gardens")
     expect_buttons_in_place(tab, began)
   }
+}
+
+test "on a phone the swap button is on the first screen, and no message covers the buttons" {
+  set_time_limit(120s)
+  (width, height, do_all_fit) = each((390, 800, true), (360, 640, false), (667, 375, true))
+  tab = arrive_with_unreadable_notebook()
+  tab.resize(width, height)
+  wait(250ms)
+  boxes = tab.bounding_boxes(css(eight_buttons))
+  expect boxes.size == 8
+  for box in if do_all_fit { boxes[..] } else { boxes[..2] } {
+    expect box.y + box.height <= F64(height)
+  }
+
+  toast = tab.bounding_box(css(".toast"))
+  expect toast.x >= 0.0 and toast.y >= 0.0
+
+  // The toasts pile up, perhaps past the top of a short window, and then a save fails.
+  tab.focus(garden())
+  hold(tab, "r", 2s)
+  for _ in 0..3 { tab.press("enter") }
+  expect is_told(tab) and tab.count(css(".toast")) > 1
+  var messages = tab.bounding_boxes(css(".toasts, .toast"))
+  tab.set_storage_full(true)
+  tab.click("Take the sled")
+  wait(500ms)
+  expect tab.has_text(css(".notices"), "couldn't be saved")
+  messages += tab.bounding_boxes(css(".notices"))
+  notebook = tab.bounding_box(css("aside"))
+  expect not messages.any(it => it.overlaps(notebook) or it.x < 0.0)
+}
+
+test "at 390 by 800, each button can be pressed while the message about the notebook shows" {
+  set_time_limit(120s)
+  tab = arrive_in_a_hurry()
+  tab.resize(390, 800)
+  spoil_notebook(tab)
+  for title in opening_titles {
+    tab.tap("Go through {title}")
+    expect is_told(tab) and tab.texts(css("#ahead .crossing")) == [title]
+    tab.press("escape")
+  }
+
+  wait(1s)
+  expect is_told(tab)
+  tab.tap("Take the sled")
+  expect tab.is_visible("Leave the sled")
+}
+
+test "at 390 by 800, with hints and both drawings, all eight buttons are on the first screen" {
+  set_time_limit(120s)
+  tab = arrive_in_a_hurry()
+  tab.resize(390, 800)
+
+  // A finished round adds a line above the hints.
+  if each(false, true) {
+    store_text(tab, old_perfect_round)
+    expect tab.is_visible("You made the whole round in 16 crossings.")
+  }
+
+  for control in ["Hints", "Take the sled"] { tab.tap(control) }
+  cross(tab, ["low Ruby", "low Ruby", "low Ruby"])
+  boxes = tab.bounding_boxes(css("{eight_buttons}, .satchel canvas"))
+  notebook = tab.bounding_box(css("aside"))
+  expect boxes.size == 10 and tab.is_visible(css("#hint"))
+  expect boxes.all(it => it.y >= notebook.y and it.y + it.height <= 800.0)
+  expect boxes.all(it => it.x >= 0.0 and it.x + it.width <= 390.0)
+
+  for title in opening_titles {
+    tab.tap("Go through {title}")
+    expect tab.texts(css("#ahead .crossing")) == [title]
+    tab.press("escape")
+  }
+
+  wait(1s)
+  tab.tap("Swap the sled for the anchor")
+  expect tab.bounding_boxes(css("{eight_buttons}, .satchel canvas"))[..4] == boxes[..4]
+  cross(tab, ["low Gold"])
+  tab.tap("Take it back")
+  expect here(tab) == "Snowfall" and satchel(tab)[0] == "1 of 16 returned"
+}
+
+test "on a phone, a long trail stays on the screen and below the hoops" {
+  tab = arrive_in_a_hurry()
+  tab.resize(390, 800)
+  cross(tab, ["low Gold", "low Ruby", "low Gold", "low Ruby", "low Gold", "high Azure"])
+  slip = tab.bounding_box(css(".trail"))
+  expect slip.x >= 0.0 and slip.x + slip.width <= 390.0 and slip.height < 60.0
+  expect not tab.overflows_horizontally(css("html, aside, .trail"))
 }
 
 // The garden's name, and each part of the trail, is in the picture and clear of the others.
