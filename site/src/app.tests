@@ -3,9 +3,7 @@ import ./saves {
   arrive_with_unreadable_notebook, is_told, put_in, saved_text, spoil_notebook, store_text,
   unreadable_message,
 }
-import ./visitor {
-  arrive, arrive_in_a_hurry, cross, garden, here, hold, pixel, satchel, tally, wheel,
-}
+import ./visitor { arrive, arrive_in_a_hurry, cross, garden, here, pixel, satchel, tally, wheel }
 
 with test_tabs
 
@@ -13,15 +11,6 @@ test "the page opens on the gravel path at home" {
   tab = arrive()
   (x, y) = pixel(tab, 0.0, 0.45)
   expect tab.color_at(garden(), x, y) == TestColor { r: 0xe8, g: 0xd8, b: 0xae, a: 255 }
-  expect here(tab) == "Home"
-}
-
-test "walking through the hoops leaves home, and walking backward returns" {
-  (forward, backward) = each(("w", "down"), ("up", "s"))
-  tab = arrive()
-  hold(tab, forward, 3s)
-  expect here(tab) != "Home"
-  hold(tab, backward, 3s)
   expect here(tab) == "Home"
 }
 

@@ -1,5 +1,5 @@
 import test_tabs { css, role, wait }
-import ./visitor { arrive_in_a_hurry, cross, here, hold, point, settle }
+import ./visitor { arrive_in, arrive_in_a_hurry, cross, here, hold, point, settle }
 
 with test_tabs
 
@@ -40,4 +40,14 @@ test "the map marks Home, and each garden whose keepsake is back" {
   for (mark, name) in [(".star", "Snowfall"), (".home", "Home")] {
     expect tab.bounding_box(css(".atlas {mark}")).overlaps(tab.bounding_box("Go to {name}"))
   }
+}
+
+test "resting the mouse on a garden's picture shows its name" {
+  tab = arrive_in(1280, 800)
+  cross(tab, ["low Ruby"])
+  tab.click("Map")
+  expect not tab.is_visible(role(:tooltip))
+  tab.hover("Go to Home")
+  wait(1s)
+  expect tab.texts(role(:tooltip)) == ["Home"]
 }

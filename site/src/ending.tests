@@ -4,7 +4,7 @@ import ./rules/worlds { low }
 import ./saves { store }
 import ./visitor {
   arrive, arrive_in_a_hurry, blueness, cross, cross_laps, dialog_titles, figures, follow_hints,
-  garden, here, perfect_lap, satchel, settle, tally, tidy_up,
+  garden, heard, here, perfect_lap, satchel, settle, tally, tidy_up,
 }
 
 with test_tabs
@@ -90,6 +90,20 @@ test "starting again asks first, and drops a glide that's under way" {
   expect here(tab) == "Home" and tally(tab) == "1 of 16 gardens, 0 crossings"
 }
 
+test "the welcome home stays open if a new notebook is called off, and goes with the old one" {
+  set_time_limit(120s)
+  tab = arrive_in_a_hurry()
+  cross_laps(tab, 4)
+  tab.click("Start a new notebook")
+  tab.click("Cancel")
+  expect dialog_titles(tab) == ["Home again"] and tally(tab) == "16 of 16 gardens, 16 crossings"
+
+  tab.click("Start a new notebook")
+  tab.click("Erase it")
+  expect not tab.is_visible(role(:dialog)) and tab.is_disabled("Take it back")
+  expect here(tab) == "Home" and tally(tab) == "1 of 16 gardens, 0 crossings"
+}
+
 const tidied = "Everything in its place"
 
 test "crossings before the first taking don't count, and from The Moon the hints are perfect" {
@@ -172,6 +186,17 @@ test "a new muddle resets only the keepsakes, and the best outlasts Start again"
   tab.click("Erase it")
   expect satchel(tab)[1..3] == ["0 crossings, perfect is 30", "The sled lies here."]
   expect tab.is_visible("Your best: 0 over perfect")
+}
+
+test "a screen reader is told of a new muddle, and of its perfect count" {
+  set_time_limit(240s)
+  tab = arrive_in_a_hurry()
+  for control in ["Take the sled", "Hints"] { tab.click(control) }
+  _ = tidy_up(tab)
+  expect dialog_titles(tab) == [tidied]
+  tab.click(css("dialog button", text: "Muddle them again"))
+  perfect = satchel(tab)[1].strip_prefix("0 crossings, perfect is ") else panic("the count waits")
+  expect heard(tab) == "The keepsakes are muddled again. The perfect count is {perfect}."
 }
 
 test "the notebook offers a new muddle from then on, and asks before one that's begun is lost" {

@@ -1,7 +1,8 @@
-import test_tabs { BrowserTab, css, wait }
+import test_tabs { css, wait }
 import ./saves { old_perfect_round, saved_text, store_text }
 import ./visitor {
-  arrive, arrive_in_a_hurry, cross, follow_hint, garden, here, lying_on_card, satchel, settle,
+  arrive, arrive_in_a_hurry, cross, follow_hint, garden, heard, here, lying_on_card, satchel,
+  settle,
 }
 
 with test_tabs
@@ -12,8 +13,6 @@ const untouched: List<Text> = [
   "The sled lies here.",
   "Your hands are empty.",
 ]
-
-fn heard(tab: BrowserTab) -> Text { tab.texts(css("#swapped[role=status]")).join("") }
 
 test "the sled is taken at Home and returned in Snowfall, where it stays" {
   tab = arrive_in_a_hurry()
@@ -39,6 +38,17 @@ test "the sled is taken at Home and returned in Snowfall, where it stays" {
       "You hold the anchor, which belongs in The Reef.",
     ]
   }
+}
+
+test "the shears are spoken of in the plural, held or returned" {
+  tab = arrive_in_a_hurry()
+  cross(tab, ["low Gold", "low Ruby", "low Gold", "low Azure"])
+  tab.click("Take the shears")
+  expect satchel(tab)[3] == "You hold the shears, which belong in Overgrown."
+  cross(tab, ["low Gold", "low Ruby", "low Azure"])
+  tab.press_in(css("#swap"), "enter")
+  expect satchel(tab)[..3]
+    == ["1 of 16 returned", "3 crossings, perfect is 30", "The shears are back here."]
 }
 
 test "Retrace brings along what's held, and a reload and a second tab show the same" {

@@ -207,6 +207,17 @@ fn expect_room_for_all(tab: BrowserTab, width: Int) {
   expect_readable_slips(tab)
 }
 
+test "a garden's motto shows under its name in a large window, and not on a phone" {
+  tab = arrive_in(1280, 800)
+  motto = css(".whereabouts p")
+  expect tab.texts(motto) == ["The lawn is mown and the kettle is on."]
+  cross(tab, ["low Ruby"])
+  expect tab.texts(motto) == ["Every sound has been put away for the winter."]
+  expect tab.is_visible(motto)
+  tab.resize(390, 800)
+  expect not tab.is_visible(motto) and here(tab) == "Snowfall"
+}
+
 test "at 568 by 320, the garden's name, the trail and Retrace can all be read" {
   tab = arrive_in(568, 320, has_touch: each(false, true))
   cross(tab, ["low Gold", "low Ruby", "low Azure"])

@@ -90,6 +90,17 @@ test "a double click asks for one crossing, and Stop calls it off" {
   expect tally(tab) == "1 of 16 gardens, 0 crossings"
 }
 
+test "a double click on Stop doesn't press Retrace, which takes its place" {
+  set_time_limit(120s)
+  tab = arrive()
+  cross(tab, ["low Gold"])
+  tab.click("Go through low Ruby")
+  wait(1s)
+  tab.double_click("Stop")
+  wait(10s)
+  expect here(tab) == "Overgrown" and tally(tab) == "2 of 16 gardens, 1 crossing"
+}
+
 test "when two tabs set off at once, the first to cross stops the other" {
   set_time_limit(120s)
   (slow, quick) = (arrive(), arrive())

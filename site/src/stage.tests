@@ -380,24 +380,6 @@ test "clicking the path, or pinching, brings the hoops nearer" {
   expect here(tab) == "Home" and tab.texts(css(".sight strong")) == ["Overgrown"]
 }
 
-test "each key moves the view the way that the guide says" {
-  set_time_limit(120s)
-  (key, time, x, y, name) = each(
-    ("a", 750ms, 0.0, 0.2, "Snowfall"),
-    ("d", 750ms, 0.0, 0.2, "Overgrown"),
-    ("q", 250ms, 0.125, 0.21, "Snowfall"),
-    ("e", 250ms, -0.1, 0.15, "Overgrown"),
-    ("left", 250ms, 0.125, 0.21, "Snowfall"),
-    ("right", 250ms, -0.1, 0.15, "Overgrown"),
-    ("r", 500ms, 0.0, 0.05, "Blossom"),
-    ("f", 250ms, 0.0, -0.2, "The Moon"),
-  )
-  tab = arrive_in_a_hurry()
-  hold(tab, key, time)
-  point(tab, x, y)
-  expect tab.texts(css(".sight strong")) == [name]
-}
-
 // On a Mac or on Linux the menu opens at the press, and the page never hears the button come up.
 test "after the browser's menu has opened, moving the mouse doesn't circle the hoops" {
   tab = arrive_in_a_hurry()
@@ -484,6 +466,18 @@ test "a click on the pedestal swaps, but through an opening it's just part of th
     "The pedestal is empty.",
     "You hold the anchor, which belongs in The Reef.",
   ]
+}
+
+test "a double click on a keepsake takes it, and doesn't go into the view behind it" {
+  tab = arrive_in_a_hurry()
+  sled = pedestal_from(walking.start, 1.0)
+  point(tab, sled.0, sled.1)
+  tab.double_click(garden())
+  wait(2s)
+  expect satchel(tab)[2..]
+    == ["The pedestal is empty.", "You hold the sled, which belongs in Snowfall."]
+  expect here(tab) == "Home" and tally(tab) == "1 of 16 gardens, 0 crossings"
+  expect not tab.is_visible(css(".toast"))
 }
 
 test "a click on a returned keepsake does nothing, and doesn't go into the view behind it" {

@@ -100,6 +100,9 @@ pub fn blueness(tab: BrowserTab, postcard: Str) -> Int {
 // what's held.
 pub fn satchel(tab: BrowserTab) -> List<Text> { tab.texts(css(".score > *, #lying, #held")) }
 
+// What a screen reader was last told of a swap or a new muddle.
+pub fn heard(tab: BrowserTab) -> Text { tab.texts(css("#swapped[role=status]")).join("") }
+
 pub fn lying_on_card(tab: BrowserTab, name: Str) -> Text {
   at = tab.texts(css(".entries h3")).find(name) else panic("{name} has no card")
   tab.texts(css(".entries .lying"))[at]
