@@ -1,25 +1,18 @@
-// What the wanderer has done so far, and the routes that worked.
+// What the wanderer has done so far. This file has what's saved and the round, and each of its
+// parts in notebook/ has one other job.
 import json { Json }
 import ./laws
 import ./muddle { Muddle }
 import ./worlds { Opening, World, end_of }
 
+part notebook/passages, notebook/search, notebook/directions, notebook/swaps, notebook/hints
+
 pub const world_count = 16
-
-// A crossing that has been made, in either direction.
-pub data Passage { from: World, opening: Opening }
-pub Passage is Json
-
-fn Passage.is_way_out(self, world: World, opening: Opening) -> Bool {
-  @opening == opening and (@from == world or @from == world.through(opening))
-}
 
 // `route` is the trail that found the world, which shows that the map joins it to home. A later
 // passage may give a shorter one, so what the wanderer reads is a Card.
 pub type Entry { pub readonly world: World, route: List<Opening> }
 pub Entry is Json
-
-pub data Card { world: World, route: List<Opening> }
 
 pub type Notebook {
   // The crossings since the wanderer last left home, less any that were stepped straight back.
@@ -73,49 +66,7 @@ pub type Notebook {
 
 pub Notebook is Json
 
-pub proof fn no_muddle_ends_under_its_perfect_count(book: Notebook) {
-  claim if book.muddle.is_finished() {
-    book.muddle.count is some(count) and count >= book.muddle.perfect_count
-  }
-
-  muddle.nothing_is_needed_at_the_end(book.muddle, book.here())
-}
-
 fn lists(entries: [Entry], world: World) -> Bool { entries.any(it => it.world == world) }
-
-fn maps(passages: [Passage], world: World, opening: Opening) -> Bool {
-  passages.any(it => it.is_way_out(world, opening))
-}
-
-fn is_on_map(passages: [Passage], route: [Opening]) -> Bool {
-  claim result == keeps_to(passages, :home, route)
-
-  var world = World.home, is_mapped = true
-  for at, opening in route {
-    invariant world == end_of(:home, route[..at]),
-      is_mapped == keeps_to(passages, :home, route[..at])
-
-    is_mapped = is_mapped and maps(passages, world, opening)
-    world = world.through(opening)
-  }
-
-  is_mapped
-}
-
-spec fn keeps_to(passages: [Passage], start: World, route: [Opening]) -> Bool {
-  last = route.last() else return true
-  before = route[..route.size - 1]
-  keeps_to(passages, start, before)
-    and any it in passages { it.is_way_out(end_of(start, before), last) }
-}
-
-proof fn a_new_passage_spoils_no_route(passages: [Passage], new: Passage, route: [Opening]) {
-  claim if keeps_to(passages, :home, route) { keeps_to(passages + [new], :home, route) }
-
-  if route.size > 0 {
-    a_new_passage_spoils_no_route(passages, new, route[..route.size - 1])
-  }
-}
 
 pub fn Notebook.new() -> Notebook {
   entries: List<Entry> = [Entry { world: :home, route: [] }]
@@ -212,30 +163,6 @@ spec fn keeps_worlds(before: [Entry], after: [Entry]) -> Bool {
   before.size <= after.size and every at, it in before { after[at].world == it.world }
 }
 
-// Returns false if this garden's keepsake is already back, so that there's nothing to swap.
-pub fn Notebook.swap(edit self) -> Bool {
-  claim result == not (old @muddle).is_tidy(@here())
-  claim identical(self, Notebook { ..old self, muddle: @muddle, best: @best })
-  claim identical(@muddle, (old @muddle).after_swap(@here()))
-  claim if result and @muddle.is_finished() {
-    @muddle.count is some(count)
-      and @best == min(count - @muddle.perfect_count, old @best else count)
-  } else {
-    @best == old @best
-  }
-
-  if @muddle.is_tidy(@here()) { return false }
-  @muddle = @muddle.after_swap(@here())
-  if @muddle.is_finished() and @muddle.count is some(count) {
-    // So `over` is never negative.
-    proof no_muddle_ends_under_its_perfect_count(self)
-    over = count - @muddle.perfect_count
-    @best = min(over, @best else over)
-  }
-
-  true
-}
-
 // `before` is this notebook just before its latest crossing, with no swap since. Whatever that
 // crossing found is forgotten, or a round could take fewer crossings than there are worlds.
 pub fn Notebook.take_back(edit self, before: Notebook) {
@@ -261,196 +188,8 @@ pub fn Notebook.take_back(edit self, before: Notebook) {
   self = copy before
 }
 
-pub fn Notebook.muddle_again(edit self, seed: u64) {
-  claim identical(self, Notebook { ..old self, muddle: Muddle.drawn(seed) })
-
-  @muddle = Muddle.drawn(seed)
-}
-
 pub fn Notebook.start_again(edit self) {
   claim identical(self, Notebook { ..Notebook(), best: old @best })
 
   self = Notebook { ..Notebook(), best: @best }
-}
-
-pub fn Notebook.way_back(self) -> List<Opening> {
-  claim end_of(@here(), result) == :home
-
-  proof laws.reversing_leads_back(:home, @trail)
-  @trail.reversed()
-}
-
-spec fn leads_by_map(passages: [Passage], start: World, way: [Opening], goal: World) -> Bool {
-  keeps_to(passages, start, way) and end_of(start, way) == goal
-}
-
-// The shortest way to a world in the notebook, by passages that have been walked.
-pub fn Notebook.way_to(self, goal: World) -> List<Opening>? {
-  claim (result is none) == not @has_visited(goal)
-  claim if result is some(way) { leads_by_map(@passages, @here(), way, goal) }
-
-  // Every crossing counts toward the score, so Go mustn't waste any.
-  claim every other: List<Opening> {
-    if leads_by_map(@passages, @here(), other, goal) {
-      result is some(way) and way.size <= other.size
-    }
-  }
-
-  entry = try @entries.first_where(it => it.world == goal)
-  ways = shortest_ways(@passages, @here())
-
-  // The trail joins this world to home, and the goal's route joins home to the goal.
-  proof no_route_beats_settled_ways(ways, @passages, :home, @trail)
-  proof no_route_beats_settled_ways(ways, @passages, :home, entry.route)
-  prove every other: List<Opening> {
-    if leads_by_map(@passages, @here(), other, goal) {
-      ways.get(goal) is some(way) and way.size <= other.size
-    }
-  } by {
-    no_route_beats_settled_ways(ways, @passages, @here(), other)
-  }
-
-  ways.get(goal)
-}
-
-// The visited worlds in the order that they were found, each with a shortest route from home.
-pub fn Notebook.cards(self) -> List<Card> {
-  claim result.size == @entries.size
-  claim every at, card in result {
-    card.world == @entries[at].world and leads_by_map(@passages, :home, card.route, card.world)
-  }
-
-  // No walked way from home to a world is shorter than the route on its card.
-  claim every card in result {
-    every other: List<Opening> {
-      if leads_by_map(@passages, :home, other, card.world) { card.route.size <= other.size }
-    }
-  }
-
-  // Where several tie, Go from home still makes just the crossings on the card.
-  claim if @here() == :home {
-    every card in result { @way_to(card.world) == card.route }
-  }
-
-  ways = shortest_ways(@passages, :home)
-
-  // Every card's world has a way, since its entry's route is on the map.
-  prove every entry in @entries { ways.has(entry.world) } by {
-    no_route_beats_settled_ways(ways, @passages, :home, entry.route)
-  }
-
-  prove every other: List<Opening> {
-    if keeps_to(@passages, :home, other) {
-      ways.get(end_of(:home, other)) is some(way) and way.size <= other.size
-    }
-  } by {
-    no_route_beats_settled_ways(ways, @passages, :home, other)
-  }
-
-  @entries.map(entry => Card { world: entry.world, route: ways[entry.world] })
-}
-
-// The best way that's known to each world, from one start.
-type Ways = Map<World, List<Opening>>
-
-// This ends, since each shortcut either adds a world or shortens a way.
-fn shortest_ways(passages: [Passage], start: World) -> Ways {
-  claim are_ways_from(result, passages, start) and is_settled(result, passages)
-
-  var ways = Ways()
-  ways[start] = []
-  while shortcut(ways, passages) is some((near, opening)) {
-    invariant are_ways_from(ways, passages, start)
-
-    ways[near.through(opening)] = ways[near] + [opening]
-  }
-
-  ways
-}
-
-fn shortcut(ways: Ways, passages: [Passage]) -> (World, Opening)? {
-  for Passage { from, opening } in passages {
-    for near in [from, from.through(opening)] {
-      if is_shortcut(ways, near, opening) { return (near, opening) }
-    }
-  }
-
-  none
-}
-
-// Whether this crossing reaches a world that has no way yet, or reaches it sooner.
-fn is_shortcut(ways: Ways, near: World, opening: Opening) -> Bool {
-  way = ways.get(near) else return false
-  known = ways.get(near.through(opening)) else return true
-  way.size + 1 < known.size
-}
-
-spec fn are_ways_from(ways: Ways, passages: [Passage], start: World) -> Bool {
-  ways.get(start) is some(stay)
-    and stay.is_empty()
-    and every world, way in ways { leads_by_map(passages, start, way, world) }
-}
-
-spec fn is_settled(ways: Ways, passages: [Passage]) -> Bool {
-  every it in passages {
-    not is_shortcut(ways, it.from, it.opening)
-      and not is_shortcut(ways, it.from.through(it.opening), it.opening)
-  }
-}
-
-// Once no shortcut is left, a route on the map has a way to both of its ends or to neither, and the
-// way to its far end is no longer than going along it.
-proof fn no_route_beats_settled_ways(
-  ways: Ways,
-  passages: [Passage],
-  start: World,
-  route: [Opening],
-) {
-  require is_settled(ways, passages)
-  claim if keeps_to(passages, start, route) {
-    ways.has(start) == ways.has(end_of(start, route))
-      and if ways.get(start) is some(near) and ways.get(end_of(start, route)) is some(far) {
-        far.size <= near.size + route.size
-      }
-  }
-
-  if route.size > 0 {
-    no_route_beats_settled_ways(ways, passages, start, route[..route.size - 1])
-  }
-}
-
-// A way to the nearest world that hasn't been visited.
-pub fn Notebook.way_onward(self) -> List<Opening>? {
-  claim (result is none) == @is_full()
-  claim if result is some(way) { not @has_visited(end_of(@here(), way)) }
-
-  unvisited = World.all.filter(world => not @has_visited(world))
-  nearest = try unvisited.min_by(world => @here().route_to(world).size)
-  @here().route_to(nearest)
-}
-
-pub type Hint = go(way: List<Opening>) | swap
-
-pub fn Notebook.hint(self) -> Hint? {
-  spec is_exploring = @muddle.held is none and not @is_full()
-  claim if is_exploring {
-    result is some(:go(way)) and @way_onward() == way
-  } else if @muddle.next_stop(@here()) is some(stop) {
-    if stop == @here() {
-      result == Hint.swap
-    } else {
-      result is some(:go(way))
-        and end_of(@here(), way) == stop
-        and way.size == @here().distance_to(stop)
-    }
-  } else {
-    result is none
-  }
-
-  // A hint never asks for a swap that would be refused.
-  claim if result == Hint.swap { not @muddle.is_tidy(@here()) }
-
-  if @muddle.held is none and @way_onward() is some(way) { return :go(way) }
-  stop = try @muddle.next_stop(@here())
-  if stop == @here() { :swap } else { :go(@here().route_to(stop)) }
 }
