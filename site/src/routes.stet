@@ -27,7 +27,7 @@ view CardRow(card: Card) {
     <div>
       <h3>{name_of(card.world)}</h3>
       <p class="lying">{what_lies_in(journey.muddle, card.world)}</p>
-      <Chips openings={card.route}/>
+      <Chips openings={card.shortest_way}/>
     </div>
     <button
       class="small"

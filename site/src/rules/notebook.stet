@@ -10,7 +10,7 @@ part notebook/passages, notebook/search, notebook/directions, notebook/swaps, no
 pub const world_count = 16
 
 // `route` is the trail that found the world, which shows that the map joins it to home. A later
-// passage may give a shorter one, so what the wanderer reads is a Card.
+// passage may give a shorter one, so what the wanderer reads is a Card's `shortest_way`.
 pub type Entry { pub readonly world: World, route: List<Opening> }
 pub Entry is Json
 

@@ -8,7 +8,7 @@ fn after(route: [Opening]) -> Notebook {
 }
 
 fn Notebook.route_to(self, world: World) -> List<Opening>? {
-  @cards().first_where(it => it.world == world)?.route
+  @cards().first_where(it => it.world == world)?.shortest_way
 }
 
 test "stepping straight back shortens the trail, but still counts" {
@@ -34,8 +34,9 @@ test "a new world's route builds on the best one known, and not on a long trail"
 
 test "a passage that closes a loop shortens the routes all along its far side" {
   round = perfect_round()
-  expect after(round[..15]).cards().map(it => it.route.size) == List.filled_by(16, i => i)
-  expect after(round).cards().map(it => it.route.size) == List.filled_by(16, i => min(i, 16 - i))
+  expect after(round[..15]).cards().map(it => it.shortest_way.size) == List.filled_by(16, i => i)
+  expect after(round).cards().map(it => it.shortest_way.size)
+    == List.filled_by(16, i => min(i, 16 - i))
 }
 
 test "the way between two worlds turns at the fork" {
@@ -110,7 +111,7 @@ test "the notebook agrees with a plain list of the crossings, and reads back aft
     expect notebook.entries.map(it => it.world) == Set.of(stays).keys()
     expect notebook.passages.size == walked.size
     shortest = distances(walked)
-    expect notebook.cards().all(card => card.route.size == shortest[Int(card.world)])
+    expect notebook.cards().all(card => card.shortest_way.size == shortest[Int(card.world)])
     expect json.try_decode<Notebook>(json.encode(notebook)) == notebook
   }
 }

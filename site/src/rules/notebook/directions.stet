@@ -37,25 +37,27 @@ pub fn Notebook.way_to(self, goal: World) -> List<Opening>? {
   ways.get(goal)
 }
 
-pub data Card { world: World, route: List<Opening> }
+// What the notebook shows of a world. It's worked out from the map, and isn't saved.
+pub data Card { world: World, shortest_way: List<Opening> }
 
 // The visited worlds in the order that they were found, each with a shortest route from home.
 pub fn Notebook.cards(self) -> List<Card> {
   claim result.size == @entries.size
   claim every at, card in result {
-    card.world == @entries[at].world and leads_by_map(@passages, :home, card.route, card.world)
+    card.world == @entries[at].world
+      and leads_by_map(@passages, :home, card.shortest_way, card.world)
   }
 
   // No walked way from home to a world is shorter than the route on its card.
   claim every card in result {
     every other: List<Opening> {
-      if leads_by_map(@passages, :home, other, card.world) { card.route.size <= other.size }
+      if leads_by_map(@passages, :home, other, card.world) { card.shortest_way.size <= other.size }
     }
   }
 
   // Where several tie, Go from home still makes just the crossings on the card.
   claim if @here() == :home {
-    every card in result { @way_to(card.world) == card.route }
+    every card in result { @way_to(card.world) == card.shortest_way }
   }
 
   ways = shortest_ways(@passages, :home)
@@ -73,5 +75,5 @@ pub fn Notebook.cards(self) -> List<Card> {
     no_route_beats_settled_ways(ways, @passages, :home, other)
   }
 
-  @entries.map(entry => Card { world: entry.world, route: ways[entry.world] })
+  @entries.map(entry => Card { world: entry.world, shortest_way: ways[entry.world] })
 }
