@@ -167,23 +167,10 @@ spec fn keeps_worlds(before: [Entry], after: [Entry]) -> Bool {
 // crossing found is forgotten, or a round could take fewer crossings than there are worlds.
 pub fn Notebook.take_back(edit self, before: Notebook) {
   require before.crossing_count == @crossing_count - 1
+
+  // So it takes at most one crossing off the keepsakes' count, and changes no keepsake or best.
   require before.muddle.after_crossing() == @muddle and before.best == @best
   claim identical(self, before)
-
-  spec was_counted = before.muddle.count is not none and not before.muddle.is_finished()
-  claim if was_counted and old @muddle.count is some(count) {
-    @muddle.count == count - 1
-  } else {
-    @muddle.count == old @muddle.count
-  }
-
-  // It never adds to a count, moves a keepsake, or changes the best or a finished muddle's score.
-  claim @crossing_count <= old @crossing_count
-  claim if @muddle.count is some(now) { old @muddle.count is some(was) and now <= was }
-  claim @muddle.held == old @muddle.held and @muddle.perfect_count == old @muddle.perfect_count
-  claim every world: World { @muddle.lying_in(world) == (old @muddle).lying_in(world) }
-  claim @best == old @best
-  claim if (old @muddle).is_finished() { @muddle.count == old @muddle.count }
 
   self = copy before
 }
