@@ -1,4 +1,5 @@
 // The notebook's panel on the keepsakes: their score, what's here and in hand, and the swap button.
+import ./clicks { is_first_click }
 import ./journey
 import ./names { returned_tally, swap_title, what_lies_in, with_garden }
 import ./vignette { Vignette }
@@ -28,13 +29,12 @@ pub view Satchel() {
         "Your hands are empty."
       }
     </p>
-    // It keeps the focus while it's off. A double click counts as one, or it would swap straight
-    // back.
+    // It keeps the focus while it's off.
     <button
       id="swap"
       class="primary"
       aria-disabled={not wanderer.can_swap}
-      on.click={if event.click_count < 2 { wanderer.swap() }}
+      on.click={if is_first_click(event) { wanderer.swap() }}
     >
       {swap_title(journey.muddle, journey.here)}
     </button>

@@ -2,6 +2,7 @@
 import widgets/tabs
 import ./atlas { Atlas }
 import ./chips { Chips }
+import ./clicks { is_first_click }
 import ./ending
 import ./guide { Guide }
 import ./journey
@@ -98,7 +99,6 @@ view Advice() {
   </div>
 }
 
-// A double click counts as one, since crossing twice would only lead straight back.
 view Openings() {
   <div class="openings">
     <p>"Each hoop has two openings. Go through one:"</p>
@@ -106,7 +106,7 @@ view Openings() {
       <button
         class="crossing hoop-{opening.hoop.name} half-{opening.half.name}"
         aria-label="Go through {opening.title()}"
-        on.click={if event.click_count < 2 { wanderer.then_cross(opening) }}
+        on.click={if is_first_click(event) { wanderer.then_cross(opening) }}
       >
         {opening.title()}
       </button>

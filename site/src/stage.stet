@@ -3,6 +3,7 @@ import browser
 import extra/gestures
 import widgets/toasts
 import ./art/picture
+import ./clicks { is_first_click }
 import ./journey
 import ./keys
 import ./names { name_of, swap_title, what_lies_in }
@@ -110,9 +111,7 @@ fn open_menu(event: PointerEvent) {
 }
 
 fn click(event: PointerEvent) {
-  // The second half of a double click would undo whatever the first had begun, even on a button
-  // that has since moved away.
-  if not @was_tap or event.click_count >= 2 { return }
+  if not (@was_tap and is_first_click(event)) { return }
 
   // The browser cuts a click's own position to whole pixels, which may be over an edge from the
   // label's.

@@ -1,5 +1,6 @@
 // The slip at the foot of the picture: the crossings so far, and those to come.
 import ./chips { Chips }
+import ./clicks { is_first_click }
 import ./journey
 import ./wanderer
 
@@ -24,13 +25,13 @@ pub view Trail() {
         <Chips openings={wanderer.ahead[..min(wanderer.ahead.size, 3)]}/>
         if wanderer.ahead.size > 3 { <span>"+{wanderer.ahead.size - 3}"</span> }
       </div>
-      <button class="small" on.click={if event.click_count < 2 { wanderer.stop() }}>
+      <button class="small" on.click={if is_first_click(event) { wanderer.stop() }}>
         "Stop"
       </button>
     } else if not @trail.is_empty() {
       <button
         class="small"
-        on.click={if event.click_count < 2 { wanderer.follow(journey.book.way_back()) }}
+        on.click={if is_first_click(event) { wanderer.follow(journey.book.way_back()) }}
       >
         "Retrace my steps"
       </button>
