@@ -6,48 +6,21 @@ import ./art/picture
 import ./clicks { is_first_click }
 import ./journey
 import ./keys
-import ./names { name_of, swap_title, what_lies_in }
+import ./label { Label }
+import ./lens { Pixel }
+import ./names { name_of }
 import ./resolution { Resolution }
-import ./chips { Chips }
 import ./rules/camera { Camera }
-import ./rules/hoops
-import ./rules/pedestal
 import ./wanderer
 
 // A hidden tab gets no frames, and shouldn't leap ahead when it's shown again.
 const longest_frame_ms = 250.0
 
-// The line of sight that the label describes.
-type Aim = nowhere | keyboard | pointer(x: F64, y: F64)
-
 var pointers = gestures.Pointers()
 var was_tap = false
-var aim = Aim.nowhere
-var size = (1.0, 1.0)
 
 // Whether the browser has reset its graphics since the last frame, which leaves the canvas black.
 var is_wiped = false
-
-// This camera measures in the page's pixels, as the pointer does, and not in the canvas's.
-live lens = Camera(wanderer.pose, @size.0, @size.1)
-
-live middle = (@lens.width / 2.0, @lens.height / 2.0)
-
-live aimed_at: (F64, F64)? = match @aim {
-  :nowhere => none
-  // Walking keeps level, wherever the wanderer is looking.
-  :keyboard if keys.is_held(:forward) => (@middle.0, @lens.horizon)
-  :keyboard => @middle
-  :pointer(x, y) => (x, y)
-}
-
-live in_sight = if @aimed_at is some((x, y)) { hoops.sight(@lens.eye, @lens.ray(x, y)) } else { [] }
-
-live is_aimed_at_pedestal = @aimed_at is some(pixel) and shows_pedestal(pixel)
-
-fn shows_pedestal(pixel: (F64, F64)) -> Bool {
-  pedestal.is_at(@lens, pixel.0, pixel.1, journey.muddle, journey.here)
-}
 
 fn animate(canvas: HTMLCanvasElement) {
   pen = canvas.get_context("2d", alpha: false) else return
@@ -72,7 +45,7 @@ fn animate(canvas: HTMLCanvasElement) {
     now = await Window.next_frame()
     seconds = min(now - last_frame, longest_frame_ms) / 1000.0
     wanderer.advance(seconds, if reduced_motion.matches { :cut } else { :smooth })
-    if keys.is_any_held { @aim = :keyboard }
+    if keys.is_any_held { label.follow(:keys_used) }
     quality.record_frame(now - last_frame)
     last_frame = now
   }
@@ -80,7 +53,7 @@ fn animate(canvas: HTMLCanvasElement) {
 
 fn fit(canvas: HTMLCanvasElement, quality: Resolution) {
   (width, height) = (F64(max(canvas.client_width, 1)), F64(max(canvas.client_height, 1)))
-  @size = (width, height)
+  lens.resize((width, height))
   density = quality.density(width * height, window.device_pixel_ratio)
   (across, down) = ((width * density).to_int_clamped(1), (height * density).to_int_clamped(1))
   if canvas.width != across { canvas.width = across }
@@ -89,14 +62,14 @@ fn fit(canvas: HTMLCanvasElement, quality: Resolution) {
 
 // A press aims too, since the keyboard may have taken the label. A finger gets none.
 fn press_pointer(event: PointerEvent) {
-  @aim = if event.touch { :nowhere } else { :pointer(event.x, event.y) }
+  label.follow(if event.touch { :finger_down } else { :mouse_at((event.x, event.y)) })
   @pointers.press(event)
 }
 
 fn move_pointer(event: PointerEvent) {
-  if not event.touch { @aim = :pointer(event.x, event.y) }
+  if not event.touch { label.follow(:mouse_at((event.x, event.y))) }
   motion = @pointers.move(event) else return
-  @aim = :nowhere
+  label.follow(:dragged)
   if motion.pointer_count > 1 {
     wanderer.walk(motion.scale.ln() * 14.0, 0.0)
   } else {
@@ -115,24 +88,24 @@ fn click(event: PointerEvent) {
 
   // The browser cuts a click's own position to whole pixels, which may be over an edge from the
   // label's.
-  choose(if @aim is :pointer(x, y) { (x, y) } else { (event.x, event.y) })
+  choose(label.at_mouse else (event.x, event.y))
 }
 
 fn press(event: KeyEvent) {
   if event.repeat { return }
-  @aim = :keyboard
-  choose(@middle)
+  label.follow(:keys_used)
+  choose(lens.middle)
 }
 
 // A click or a tap brings the focus too, but then the keyboard isn't aiming.
 fn take_focus() {
-  if document.query_selector("#garden:focus-visible") is not none { @aim = :keyboard }
+  if document.query_selector("#garden:focus-visible") is not none { label.follow(:keys_used) }
 }
 
-fn choose(pixel: (F64, F64)) {
-  if shows_pedestal(pixel) {
+fn choose(pixel: Pixel) {
+  if lens.shows_pedestal(pixel) {
     wanderer.swap()
-  } else if not wanderer.go_toward(@lens.ray(pixel.0, pixel.1)) {
+  } else if not wanderer.go_toward(lens.ray(pixel)) {
     toasts.show("There's no way there. Choose a view inside a hoop, or some open ground.")
   }
 }
@@ -145,9 +118,7 @@ fn turn_wheel(event: PointerEvent) {
 pub view Stage() {
   <canvas
     id="garden"
-    class.inviting={
-      if @is_aimed_at_pedestal { wanderer.can_swap } else { not @in_sight.is_empty() }
-    }
+    class.inviting={label.is_inviting}
     role="button"
     tabindex="0"
     aria-label="Three linked hoops, seen from {name_of(journey.here)}. Enter or Space goes to what's in the middle."
@@ -156,52 +127,14 @@ pub view Stage() {
     on.pointermove={move_pointer(event)}
     on.pointerup={@was_tap = @pointers.lift(event)}
     on.click={click(event)}
-    on.pointerleave={@aim = :nowhere}
+    on.pointerleave={label.follow(:pointer_left)}
     on.pointercancel={@pointers.cancel(event)}
     on.contextmenu={open_menu(event)}
     on.focus={take_focus()}
-    on.blur={if @aim == :keyboard { @aim = :nowhere }}
+    on.blur={label.follow(:focus_left)}
     on.keydown.enter={press(event)}
     on.keydown.space.prevent={press(event)}
     on.wheel={turn_wheel(event)}
   ></canvas>
-  if @aimed_at is some((x, y)) and not wanderer.is_gliding {
-    if @is_aimed_at_pedestal {
-      if wanderer.is_at_rest { <Label x={x} y={y}><PedestalWords/></Label> }
-    } else if not @in_sight.is_empty() {
-      <Label x={x} y={y}><SightWords/></Label>
-    }
-  }
-}
-
-view Label(x: F64, y: F64, children: view()) {
-  <div
-    class="sight slip"
-    class.below={y < 90.0}
-    style.--room-left="{x}px"
-    style.--room-right="{@size.0 - x}px"
-    style.top="{y}px"
-  >
-    children()
-  </div>
-}
-
-view PedestalWords() {
-  <strong>
-    if wanderer.can_swap {
-      {swap_title(journey.muddle, journey.here)}
-    } else {
-      {what_lies_in(journey.muddle, journey.here)}
-    }
-  </strong>
-}
-
-view SightWords() {
-  live world = journey.here.follow(@in_sight)
-
-  <p>
-    <strong>{name_of(@world)}</strong>
-    if not journey.book.has_visited(@world) { <em>" not yet visited"</em> }
-  </p>
-  <Chips openings={@in_sight}/>
+  <Label/>
 }

@@ -48,6 +48,14 @@ pub fn pixel(tab: BrowserTab, x: F64, y: F64) -> (F64, F64) {
   (box.width / 2.0 + x * box.height, (0.5 + y) * box.height)
 }
 
+// Whether the label's tip is at this place, which is measured as for `point`.
+pub fn is_tip_at(tab: BrowserTab, x: F64, y: F64) -> Bool {
+  (left, top) = pixel(tab, x, y)
+  label = tab.bounding_box(css(".sight"))
+  (label.x + label.width / 2.0 - left).abs() < 1.0
+    and (label.y + label.height + 12.0 - top).abs() < 1.0
+}
+
 pub fn click_at(tab: BrowserTab, x: F64, y: F64) {
   point(tab, x, y)
   tab.pointer_down()
