@@ -1,9 +1,6 @@
 import test_tabs { TestColor, css, wait }
-import ./saves {
-  arrive_with_unreadable_notebook, is_told, put_in, saved_text, spoil_notebook, store_text,
-  unreadable_message,
-}
-import ./visitor { arrive, arrive_in_a_hurry, cross, garden, here, pixel, satchel, tally, wheel }
+import ./saves { arrive_with_unreadable_notebook, is_told, put_in, saved_text, spoil_notebook, store_text, unreadable_message }
+import ./visitor { arrive, arrive_in_a_hurry, cross, garden, here, pixel, satchel, tally }
 
 with test_tabs
 
@@ -12,15 +9,6 @@ test "the page opens on the gravel path at home" {
   (x, y) = pixel(tab, 0.0, 0.45)
   expect tab.color_at(garden(), x, y) == TestColor { r: 0xe8, g: 0xd8, b: 0xae, a: 255 }
   expect here(tab) == "Home"
-}
-
-test "the wheel walks too, and a reload stays in the same world" {
-  tab = arrive()
-  wheel(tab, 22)
-  reached = here(tab)
-  tab.reload()
-  wait(500ms)
-  expect reached != "Home" and here(tab) == reached
 }
 
 test "a saved notebook that can't be read gives a fresh one" {

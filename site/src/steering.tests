@@ -1,3 +1,4 @@
+// What clicks, taps, drags, Enter and Space do on the picture.
 import test_tabs { BrowserTab, TestColor, css, wait }
 import ./rules/camera { Camera, Pose }
 import ./rules/pedestal
@@ -260,6 +261,15 @@ test "on whatever a screen reader calls a button, Space does just what Enter doe
   for name in names {
     expect after_pressing(tab, name, "space") == after_pressing(tab, name, "enter")
   }
+}
+
+test "the wheel walks too, and a reload stays in the same world" {
+  tab = arrive()
+  wheel(tab, 22)
+  reached = here(tab)
+  tab.reload()
+  wait(500ms)
+  expect reached != "Home" and here(tab) == reached
 }
 
 test "clicking the path, or pinching, brings the hoops nearer" {
