@@ -2,7 +2,7 @@ import notices
 import widgets/dialog
 import widgets/toasts
 import widgets/tooltips
-import ./ending { Ending, Tidied }
+import ./ending { Endings }
 import ./journey
 import ./keys
 import ./names { motto_of, name_of }
@@ -55,14 +55,7 @@ view Page() {
       </div>
     </main>
     <Sidebar/>
-    if journey.is_admiring {
-      <Tidied/>
-    } else if journey.is_celebrating
-        and journey.here == :home
-        and wanderer.is_at_rest
-        and journey.book.finished_in is some(count) {
-      <Ending crossing_count={count}/>
-    }
+    <Endings/>
     <dialog.ConfirmDialog/>
     <toasts.ToastList/>
     <tooltips.Tooltips/>

@@ -6,12 +6,24 @@ import ./keys
 import ./names { name_of }
 import ./postcard { Postcard }
 import ./rules/notebook { world_count }
+import ./wanderer
 
-pub view Ending(crossing_count: Int) {
+pub view Endings() {
+  if journey.is_due(:all_in_place) {
+    <AllInPlace/>
+  } else if journey.is_due(:home_again)
+      and journey.here == :home
+      and wanderer.is_at_rest
+      and journey.book.finished_in is some(count) {
+    <HomeAgain crossing_count={count}/>
+  }
+}
+
+view HomeAgain(crossing_count: Int) {
   // A key that's let go inside a dialog isn't heard outside it.
   task stand_still { keys.release_all() }
 
-  <dialog.Dialog class="ending" aria-label="Home again" on.close={journey.end_celebration()}>
+  <dialog.Dialog class="ending" aria-label="Home again" on.close={journey.dismiss(:home_again)}>
     <h2>"Home again"</h2>
     <p>
       "You visited all sixteen gardens and came home in {crossing_count} crossings. "
@@ -28,18 +40,18 @@ pub view Ending(crossing_count: Int) {
     </ol>
     <footer>
       <button on.click={start_again()}>"Start a new notebook"</button>
-      <KeepWandering on.press={journey.end_celebration()}/>
+      <KeepWandering on.press={journey.dismiss(:home_again)}/>
     </footer>
   </dialog.Dialog>
 }
 
-pub view Tidied() {
+view AllInPlace() {
   task stand_still { keys.release_all() }
 
   <dialog.Dialog
     class="ending"
     aria-label="Everything in its place"
-    on.close={journey.stop_admiring()}
+    on.close={journey.dismiss(:all_in_place)}
   >
     <h2>"Everything in its place"</h2>
     <p>"All sixteen keepsakes are back in their own gardens."</p>
@@ -52,7 +64,7 @@ pub view Tidied() {
     </dl>
     <footer>
       <button on.click={muddle_again()}>"Muddle them again"</button>
-      <KeepWandering on.press={journey.stop_admiring()}/>
+      <KeepWandering on.press={journey.dismiss(:all_in_place)}/>
     </footer>
   </dialog.Dialog>
 }

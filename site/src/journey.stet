@@ -14,21 +14,25 @@ var history = History()
 
 pub live can_take_back = @history.latest() is not none
 
-// Whether the round has just been finished, in this tab.
-pub var is_celebrating = false
+// The round ends with "Home again", and a muddle with "Everything in its place".
+pub type Ending = home_again | all_in_place
 
-// Whether the last keepsake has just been returned, in this tab.
-pub var is_admiring = false
+// The endings that were reached in this tab, and haven't been dismissed.
+var due_endings = Set<Ending>()
 
 // What a screen reader is told of this tab's latest swap or new muddle.
 pub var announcement = ""
 
-// This tab's plans may now start from the wrong world, and its last swap is old news.
-pub fn hear_other_tab() {
-  wanderer.stop()
-  @history = History()
-  @announcement = ""
-  if not @muddle.is_finished() { @is_admiring = false }
+pub fn is_due(ending: Ending) -> Bool { @due_endings.has(ending) }
+
+pub fn dismiss(ending: Ending) { @due_endings.swap_remove(ending) }
+
+// This follows each change that can't be taken back: a swap, a new muddle, a new start, or anything
+// that another tab does. `news` replaces what a screen reader was last told.
+fn move_on(news: Str) {
+  @history.end()
+  @announcement = news
+  if not @muddle.is_finished() { dismiss(:all_in_place) }
 }
 
 pub fn cross(openings: [Opening]) {
@@ -40,7 +44,7 @@ pub fn cross(openings: [Opening]) {
     })
 
     @history.note_crossing(before)
-    if @book.finished_in == @book.crossing_count { @is_celebrating = true }
+    if @book.finished_in == @book.crossing_count { @due_endings.add(:home_again) }
   }
 }
 
@@ -62,28 +66,25 @@ pub fn take_back() {
 
 pub fn swap() {
   if not autosave.make_move(it => it.swap()) { return }
-  @history.note_swap()
-  @announcement = names.swap_report(@muddle, @here)
-  @is_admiring = @muddle.is_finished()
+  move_on(names.swap_report(@muddle, @here))
+  if @muddle.is_finished() { @due_endings.add(:all_in_place) }
 }
 
 pub fn muddle_again() {
   seed = Random.bytes(8).load_le64(0)
   autosave.change(it => it.muddle_again(seed))
-  @history = History()
-  @announcement = "The keepsakes are muddled again. The perfect count is {@muddle.perfect_count}."
-  @is_admiring = false
+  move_on("The keepsakes are muddled again. The perfect count is {@muddle.perfect_count}.")
 }
-
-pub fn stop_admiring() { @is_admiring = false }
-
-pub fn end_celebration() { @is_celebrating = false }
 
 pub fn start_again() {
   autosave.change(it => it.start_again())
-  @history = History()
-  @announcement = ""
-  @is_celebrating = false
-  @is_admiring = false
+  move_on("")
+  dismiss(:home_again)
   wanderer.return_to_start()
+}
+
+pub fn hear_other_tab() {
+  // This tab's plans may now start from the wrong world.
+  wanderer.stop()
+  move_on("")
 }

@@ -28,8 +28,9 @@ pub fn History.note_crossing(edit self, take before: Notebook) {
   @in_a_row = 0
 }
 
-// A swap that outlasted the crossing to its garden would have cost nothing to get to.
-pub fn History.note_swap(edit self) {
+// Nothing that has been done so far can be taken back. A swap has to call this, since one that
+// outlasted the crossing to its garden would have cost nothing to get to.
+pub fn History.end(edit self) {
   claim @bookmarks.is_empty() and @latest() is none
 
   self = History()
@@ -72,7 +73,7 @@ pub fn there_and_back(
       history.latest() is none
     }
 
-    if book.swap() { history.note_swap() }
+    if book.swap() { history.end() }
   }
 
   book.take_back(try history.latest())

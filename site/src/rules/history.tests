@@ -22,7 +22,7 @@ fn Game.cross(edit self, opening: Opening) {
 
 fn Game.swap(edit self) {
   if not @book.swap() { return }
-  @history.note_swap()
+  @history.end()
   @made.push(:swap)
 }
 
