@@ -47,31 +47,6 @@ button.small:hover:enabled:not([aria-disabled=true]) {
 .half-low { --arrow: "↓" }
 .half-high { --arrow: "↑" }
 
-/* Toasts keep to the picture and pile upward, clear of the pedestal and the notebook's buttons. */
-.toasts {
-  --toasts-inset: auto min(23.5rem, 100vw - 232px) 5rem auto;
-
-  max-width: max(100vw - 24.5rem, 224px);
-}
-
-@media (orientation: portrait), (max-width: 559px) {
-  .toasts {
-    --toasts-inset: auto 1rem 59dvh auto;
-
-    max-width: calc(100vw - 2rem);
-  }
-}
-
-/* Here the picture scrolls away, and they go with it. */
-@media (max-width: 559px) and (max-height: 420px) {
-  .toasts {
-    --toasts-inset: auto 1rem calc(100% - 8.25rem) auto;
-
-    position: absolute;
-    max-width: calc(100% - 2rem);
-  }
-}
-
 .route {
   display: flex;
   flex-wrap: wrap;

@@ -1,3 +1,4 @@
+/* app.css has what changes in a small window. */
 .satchel {
   position: relative;
   display: grid;
@@ -31,25 +32,4 @@ p {
   color: var(--faded-ink);
   font-size: 0.8rem;
   line-height: 1.125;
-}
-
-@media (orientation: portrait), (max-width: 559px), (max-height: 520px) {
-  .satchel {
-    row-gap: 0;
-    padding: 0;
-    border: 0;
-  }
-
-  /* In a narrow notebook the words shrink, and take no more lines. */
-  .score {
-    font-size: min(1em, 4.4cqi);
-  }
-
-  #lying, #held {
-    font-size: min(0.8rem, 3.8cqi);
-  }
-
-  button {
-    margin-top: 0.2rem;
-  }
 }

@@ -240,9 +240,9 @@ test "at 320 by 256, there's a picture, and the game can be played by scrolling 
   expect_room_for_all(tab, 320)
 }
 
-// Each side of every width and height at which the layout changes, and some in between.
+// Each side of every width and height at which app.css changes the layout, and some in between.
 const widths = [320, 400, 480, 559, 560, 600, 700, 820, 821, 1100]
-const heights = [256, 321, 420, 520, 521, 800]
+const heights = [256, 321, 420, 421, 520, 521, 800]
 
 test "in any window from 320 by 256 up, there's room for the picture, the name and any trail" {
   set_time_limit(240s)

@@ -1,3 +1,4 @@
+/* app.css has what changes in a small window. */
 aside {
   display: flex;
   flex-direction: column;
@@ -81,49 +82,4 @@ header p {
 
 footer {
   margin-top: auto;
-}
-
-/* On a phone the buttons need the first screen, and a place that doesn't move. So the title comes
-   after them, and so does whatever grows or shrinks in a game. */
-@media (orientation: portrait), (max-width: 559px), (max-height: 520px) {
-  aside {
-    container-type: inline-size;
-    gap: 0.45rem;
-    padding-top: 0.6rem;
-    padding-inline: clamp(0.5rem, 50% - 10rem, 1.2rem);
-  }
-
-  .tally, aside > :global(.satchel), .openings {
-    order: -2;
-  }
-
-  .advice, .encore {
-    order: -1;
-  }
-
-  .tally, .openings p {
-    font-size: min(1em, 4.6cqi);
-  }
-
-  /* A long count takes two lines beside the button, and no more height. */
-  .tally {
-    grid-template-columns: max-content 1fr auto;
-  }
-
-  .tally span {
-    grid-area: 1 / 2 / 3;
-    align-self: center;
-    line-height: 1.1;
-    text-align: end;
-  }
-
-  .tally progress {
-    grid-column: 1;
-    width: 0;
-    min-width: 100%;
-  }
-
-  header {
-    margin-top: 0.8rem;
-  }
 }
