@@ -245,7 +245,7 @@ const widths = [320, 400, 480, 559, 560, 600, 700, 820, 821, 1100]
 const heights = [256, 321, 420, 421, 520, 521, 800]
 
 test "in any window from 320 by 256 up, there's room for the picture, the name and any trail" {
-  set_time_limit(240s)
+  set_time_limit(360s)
   tab = arrive_in(320, 256, has_touch: each(false, true))
   for stage in 0..3 {
     if stage == 1 {

@@ -200,7 +200,7 @@ test "every kind of weather moves in a view as it does round the wanderer" {
 test "from the air, before and between crossings, each opening shows its own world" {
   set_time_limit(120s)
 
-  // A click is rounded to a whole so these are whole.
+  // The page and the course below glide toward the same pixel, and for the same number of frames.
   (x, y, frames, crossing_count) = each((230.0, 168.0, 6, 0), (285.0, 210.0, 8, 1))
   tab = arrive()
   box = tab.bounding_box(garden())

@@ -10,7 +10,7 @@ import ../rules/worlds { World }
 import ./color { Color, mix }
 import ./curios
 import ./cutout
-import ./drawing { Drawing, Extent, Ink, Point, fills, polygons_of }
+import ./drawing { Drawing, Extent, Point, fills, polygons_of }
 import ./ground { ground_along }
 import ./layout { Role, variant_count }
 import ./palettes { palette_of }

@@ -41,7 +41,7 @@ pub fn History.note_taking_back(edit self) {
   claim @bookmarks == (old @bookmarks)[..old @bookmarks.size - 1]
   claim @in_a_row == old @in_a_row + 1
 
-  // The ticket's limit.
+  // Three is the limit that the Guide gives, so it's written out and not taken from the constant.
   claim @in_a_row <= 3 and (@latest() is none) == (@in_a_row == 3 or @bookmarks.is_empty())
 
   _ = @bookmarks.pop()

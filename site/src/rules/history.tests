@@ -1,5 +1,5 @@
 import json
-import ./worlds { World, low }
+import ./worlds { low }
 
 // `errand` carries what's held to its garden and swaps there, so that generated games get to the
 // end.

@@ -10,7 +10,7 @@ fn tidy(edit muddle: Muddle, start: World) -> World {
   here
 }
 
-test "the first muddle is the ticket's, with a perfect count of thirty" {
+test "the first muddle is the one that README.md lists, with a perfect count of thirty" {
   gardens = [
     World.home, :snow, :reef, :embers, :jungle, :lanterns, :crystal, :moon, :autumn, :blossom,
     :sunflowers, :flood, :dunes, :paper, :toadstools, :clouds,

@@ -179,7 +179,7 @@ test "a saved notebook is refused if its score can't be right" {
 // end.
 type Move = cross(Opening) | swap | deliver(times: u8) | muddle_again(u64) | start_again
 
-// The keepsakes as the ticket words them. Each has a place, which is none while it's held.
+// The keepsakes as README.md words them. Each has a place, which is none while it's held.
 data Model { places: List<World?>, here: World, count: Int?, perfect: Int, best: Int? }
 
 fn fewest_crossings(from: World, to: World) -> Int {
