@@ -1,139 +1,172 @@
 # Three Rings, Many Gardens
 
-Three giant hoops stand in a garden, linked as a trio although no two are linked alone. Each view through them is the same spot in another world, and where openings overlap you see somewhere else again. There are sixteen worlds. Visit them all and come home. A perfect round takes sixteen crossings. Each garden also owns a keepsake, and all sixteen are in the wrong gardens. Take them back.
+This is a game about finding your way when the order of your steps matters. Three giant hoops stand in a garden, linked as a trio although no two are linked alone. Each view through them is the same spot in another garden. The code, the brief and some of the page say "world", which means the same as "garden".
 
-It's a web page that draws on a 2D canvas, written in Stet. Stet's pages are experimental, and this one has only been tried in Chromium.
+You have two things to do. The **round** is to visit all sixteen gardens and come home. The **muddle** is that each garden owns a keepsake, and all sixteen lie in the wrong gardens, so you carry them back. Fewer crossings make a better score in both.
 
-    stet run --watch    # serves it, and prints the address
-    stet test           # needs Node 22.15 or later, and Chromium
-    stet test --scripts # also restarts Chromium's graphics, and needs Python 3.10 or later
-    stet prove
-    stet release        # writes the site to site/dist
+## Start it and play
 
-## How to play
+The game is a web page that draws on a 2D canvas. It's written in Stet, whose pages are experimental, and it has only been tried in Chromium. With Stet and Node 22.15 or later, run this and open the address that it prints:
 
-- **Click or tap a view** to glide down that line of sight, or open ground to stroll there. Esc stops.
-- **Drag** to circle the hoops, and scroll or pinch to go nearer.
-- **W A S D** walk, **Q E** turn, and **R F** look up and down. The arrow keys walk and turn too.
-- With the focus on the picture, **Enter** or **Space** does what a click at its middle does, once for each press: it glides, strolls, swaps or is refused. The keyboard's label names that line, and also shows when Tab brings the focus to the picture. Only while W or the up arrow is held does it name the level line that's being walked.
-- Each hoop has a **low** opening and a **high** one. The six buttons go through one at a time, so the whole game can be played without the picture.
-- The **notebook** keeps a map, and a card for each world that you've found, with a shortest route from home by passages that you've walked. **Go** takes you to one by the shortest way on your map, which from Home is the route on its card. **Retrace my steps** makes your crossings in reverse.
-- If your saved notebook can't be read, you get a new one, and the page says so until you dismiss that, make a crossing or swap a keepsake. The old text is kept in the browser, where the first crossing or swap moves it to `notebook.unread`.
+    stet run --watch
 
-### The keepsakes
+Beside the picture is your **notebook**, which has a button for each hoop's **low** opening and its **high** one. You can play the whole game from there. To return your first keepsake:
 
-- In the first muddle, each keepsake lies in the garden before its own in this list, and the kettle lies in the last: Home (kettle), Snowfall (sled), The Reef (anchor), Embers (bellows), Overgrown (shears), Lantern Night (drum), Crystal (prism), The Moon (telescope), Leaf Fall (rake), Blossom (kite), Sunflowers (hat), The Flood (boat), The Dunes (hourglass), The Sketch (pencil), Toadstools (basket), Cloudtop (harp).
-- Every world has a **pedestal** on the same spot. An opening shows that world's pedestal, with what lies on it now.
-- You carry one keepsake at most. The **swap button**, or a click on your own world's pedestal, exchanges it with what lies here, but not during a glide or a route. A keepsake on its own pedestal is returned, and stays there. Crossings bring along what you hold, and never swap.
-- The keepsakes have their own **count**: every crossing from the first taking to the last return, less any that you take back. The **perfect count** is the sum of each keepsake's fewest crossings to its garden, as the muddle began. Your **best** is the fewest crossings over perfect of any finished muddle.
-- While you hold a keepsake, a **hint** is a shortest way to its garden by any openings, or the swap once you're there. With empty hands it leads to the nearest garden that you haven't visited, and after those to the nearest stray keepsake.
-- Once you've finished a muddle, **Muddle them again** draws a new one, which is one chain through all sixteen gardens. It resets only the keepsakes and their count. **Start again** brings back the first muddle, and keeps your best.
-- The notebook has a **drawing** of the keepsake that lies here, and of the one that you hold, beside the words that name it. A returned one has its sunburst. An empty pedestal and empty hands have none.
-- All of that is saved with the notebook. One from before there were keepsakes opens with the first muddle, and one with a keepsake missing or doubled can't be read.
+1. Press **Take the sled**. The notebook says "You hold the sled, which belongs in Snowfall."
+2. Press **low Ruby**, and wait until you land in Snowfall.
+3. Press **Swap the sled for the anchor**. The notebook says "1 of 16 returned" and "1 crossing, perfect is 30".
 
-### Taking back a crossing
+For a perfect round, press **Start again** and **Erase it**. Then cross low Gold, low Ruby, low Gold and low Azure, four times over. "Home again" opens, and says that you came home in 16 crossings.
 
-- **Take it back** takes back your latest crossing, however you made it. You're at once in the garden that you made it from, standing where a reload would put you, and the whole notebook is as it was just before that crossing, keepsakes included. It's saved, and it isn't itself a crossing.
-- The crossing comes off the round's count, and off the keepsakes' count if it was counted there.
-- Each press takes back one more, up to three in a row. The button is off during a glide or a route, and doesn't reach back past a reload, Start again, a new muddle or a change in another tab.
-- A garden or a passage that the crossing found is forgotten with it, and a round that it finished is unfinished again. Otherwise a round could take fewer than sixteen crossings.
-- Any swap ends what can be taken back, whether you take a keepsake, put one down or exchange two. Later crossings can be taken back, as far as that swap. A swap that's refused ends nothing.
+You can also move about in the picture.
 
-## The rules that it keeps
+| To | Do this |
+|-|-|
+| Glide into a view, or stroll to open ground | Click or tap it |
+| Swap | Click or tap your own garden's pedestal |
+| Do what a click at the middle does | Press Enter or Space, with the focus on the picture |
+| Stop a glide | Press Esc or **Stop** |
+| Circle the hoops | Drag |
+| Go nearer | Scroll or pinch |
+| Walk, turn, and look up or down | Hold W A S D, Q E, and R F. The arrow keys walk and turn too |
 
-The hoops are three ellipses in planes at right angles. The worlds are the sixteen elements of the Pauli group: the low openings multiply by X, Y and Z, and the high ones by −X, −Y and −Z.
+The notebook keeps a map, and a card for each garden that you've found. **Go** takes you to one of those, **Retrace my steps** takes you home, **Take it back** undoes a crossing, and **Hints** suggests what to do next.
 
-The proofs are about the game's rules. These gaps are shared by all of them, and are only tested:
+## What's proved, and what's only tested
 
-- **The measuring:** which hoops' planes a line goes through, in what order, and whether inside each rim.
-- **The page:** all that it paints, says and saves, that each button, key and click calls on the right rule, and that tabs keep in step.
-- **Getting an answer:** that no rule panics, that a glide finds a path and lands, and that the search for a shortest way ends.
+The proofs are about the game's rules. They all rely on three things that are only tested. The first is the measuring of which hoops' planes a line goes through, in what order, and whether inside each rim. The second is the page: all that it paints, says and saves, that each control calls on the right rule, and that tabs keep in step. The third is that there's an answer: no rule panics, a glide finds a path and lands, and the search for a shortest way ends.
 
 ### The hoops
 
-- **The world that you see is the one that you reach.** Proved: a click's glide crosses just the openings on its line of sight, at any frame rate. Walking that line crosses them too, if its steps are measured as the whole line is. Only tested: that a glide makes each crossing at the moment that you go through.
-- **A click does what its label says.** Only tested, on both sides of the edges of views and of the pedestal, with the mouse between pixels.
-- **Reversing your crossings leads back.** Proved for any crossings, from any world. Walking a line backward reverses its crossings, if it's measured the same both ways.
-- **Every world can be reached.** Proved: from any other, in at most three crossings.
-- **No seams show in midair.** Proved: a small loop round a line where two openings meet ends in the world where it began. Only tested: that the hoops' shapes leave no other place for a seam, and that worlds meet only along a rim in the picture.
-- **Overlaps lead somewhere else again.** Proved: one opening always leads to another world. Two different hoops lead where no single opening does, and all three lead where no two do.
-- **Order matters.** Proved: openings of two different hoops lead elsewhere if you take them in the other order.
-- **Stop, Go and Retrace do as they say, even in a glide.** Proved: Stop leaves no crossing ahead, if there's a way down. The crossings that Go or Retrace plans end where its route does, and a route only gives up by itself if no path is found. Only tested: that walking waits until a route is over.
-- **A walker is stopped just where a rim is drawn.** Only tested, on 360 walks from the ring path and on generated ones.
+These are proved:
+
+- A click's glide crosses just the openings on its line of sight, at any frame rate. So does a walk along that line, if its steps are measured as the whole line is.
+- Reversing any crossings leads back. Walking a line backward reverses its crossings, if it's measured the same both ways.
+- Every garden is at most three crossings from any other.
+- One opening always leads to another garden. Two different hoops lead where no single opening does, and somewhere else in the other order. All three lead where no two do.
+- A small loop round a line where two openings meet ends in the garden where it began, so there's no seam in midair there.
+- Stop leaves no crossing ahead, if there's a way down. The crossings that Go or Retrace plans end where its route does, even in a glide, and a route only gives up by itself if no path is found.
+
+It's only tested that a glide makes each crossing at the moment that you go through, that a click does what its label says, and that walking waits until a route is over. Tests alone show that the hoops' shapes leave no other place for a seam, and that gardens meet only along a rim in the picture.
+
+The proofs about glides rest on a check that runs each time that one is planned. A path is only used if it starts where you are, and crosses just what was seen or asked for. If there's none, a click says so, and a route stops where it is.
 
 ### The notebook
 
-- **It lists the worlds that you've visited.** Proved: a crossing adds just its own world and passage. Home and the world that you're in are listed, none is listed twice, the cards keep their order, and the map joins only listed worlds.
-- **It notes your own crossings.** Proved: they come only from a walk, a drag or a glide. Only tested: that each one is noted, and only once.
-- **Its routes work.** Proved: each card's route leads from Home to its world, and is as short as your map allows. So is Go's way to any listed world, which from Home is the card's route. Retrace ends at Home. Only tested: that Retrace makes your own crossings, in reverse.
-- **The round's score is right.** Proved: the round finishes when you're first home with all sixteen. Its score is the count at that moment, which is at least sixteen.
-- **Start again asks first, and keeps only your best.** Proved.
+These are proved:
+
+- A crossing adds just its own garden and passage. Home and the garden that you're in are listed, none is listed twice, the cards keep their order, and the map joins only listed gardens.
+- Crossings come only from a walk, a drag or a glide.
+- Each card's route leads from Home to its garden, and is as short as your map allows. So is Go's way to any listed garden, which from Home is the card's route. Retrace ends at Home.
+- The round finishes when you're first home with all sixteen. Its score is your crossings at that moment, which are at least sixteen.
+- Start again asks first, and keeps only your best.
+
+It's only tested that each crossing is noted just once, and that Retrace makes your own crossings in reverse.
 
 ### The keepsakes
 
-- **Each keepsake is in exactly one place.** Proved, even for a saved notebook. A swap exchanges just what you hold and what lies here, and never moves a returned keepsake. A crossing never swaps. Only tested: that a swap waits until a glide or a route is over.
-- **The keepsake that you see is the one that you find.** Only tested, for all sixteen, in person and through an opening.
-- **Every muddle can be finished.** Proved: the keepsakes' hints finish any muddle, from any garden. If it's one chain through all sixteen gardens, and you follow them from the first taking, they finish it in its perfect count. Only tested: that each muddle that you're given is one chain, that the first is the one listed above, and that new ones differ.
-- **The count and the best are right.** Proved: the count starts at the first taking, and goes up by one with each crossing until the last return. No muddle ends under its perfect count. The last return keeps the lower of your old best and your crossings over perfect, and a new muddle changes nothing else in the notebook. A count or a best that an earlier version saved is kept as it is, even if crossings were won back for it.
-- **Hints lead the right way.** Proved: while you hold a keepsake, the hint is a shortest way to its garden. With empty hands it leads to a garden that you haven't visited, and once there's none, by a shortest way to a nearest stray keepsake. It never asks for a swap at a returned one. Only tested: that the unvisited garden is a nearest one.
-- **The notebook's drawings show just the keepsakes that its words name.** Only tested, for all sixteen: lying, held and returned.
+These are proved:
+
+- Each keepsake is in exactly one place, even in a saved notebook, and you hold one at most.
+- A swap exchanges just what you hold and what lies here. A keepsake on its own pedestal is returned, and no swap moves it. A crossing brings along what you hold, and never swaps.
+- The keepsakes have their own **count**, which starts at the first taking, and goes up by one with each crossing until the last return.
+- The **perfect count** is the sum of each keepsake's fewest crossings to its garden, as the muddle began. No muddle ends under it.
+- Your **best** is the fewest crossings over perfect of any muddle that you've finished.
+- **Muddle them again** changes nothing in the notebook but the keepsakes and their count.
+- While you hold a keepsake, the hint is a shortest way to its garden by any openings, or the swap once you're there. With empty hands it leads to a garden that you haven't visited, and after those by a shortest way to a nearest stray keepsake. It never asks for a swap at a returned one.
+- The keepsakes' hints finish any muddle, from any garden. If it's one chain through all sixteen gardens, and you follow them from the first taking, they finish it in its perfect count.
+
+It's only tested that each muddle that you're given is one chain, that new ones differ, that a hint's unvisited garden is a nearest one, and that you can't swap during a glide or a route. Every garden's pedestal is on the same spot, and tests alone show that the keepsake that you see on it through an opening is the one that you'd find there now.
 
 ### Taking back
 
-- **It leaves the whole notebook as it was just before the crossing.** Proved for one crossing, keepsakes and best included. Only tested: taking back several, and where you then stand.
-- **Any swap ends it.** Proved for one crossing: it's refused if a swap has been made since, and never otherwise. Only tested: that the page tells the history of each swap.
-- **It never adds to a count.** Proved, given the check at each press (see below): the keepsakes' count goes down by one if the crossing was counted there, and otherwise stays. It swaps no keepsake, and changes neither your best nor a finished muddle's count.
-- **Three in a row is the limit.** Proved. Only tested: the other times that the button is off, such as during a glide, or after a reload or another tab's change.
+These are proved:
 
-### What's on the screen
+- Taking back one crossing leaves the whole notebook as it was just before it. So the crossing comes off each count that it was on, whatever it found is forgotten, and a round that it finished is unfinished again. No count goes up, and no keepsake, best or finished muddle's count changes.
+- One crossing can't be taken back once you've taken a keepsake, put one down or exchanged two. A swap that's refused ends nothing.
+- Three presses in a row is the limit.
 
-None of this is proved.
+Each press also checks that the earlier notebook has just one crossing fewer, and the same keepsakes and best. If it hadn't, the press would panic and change nothing.
 
-- **A phone's eight buttons are on the first screen, and the crossing buttons stay put.** Tested through a whole game at 390 by 800, and at each stage of two games on five emulated touch screens.
-- **Every window from 320 by 256 up has room for the picture, the garden's name and the trail.** Tested in sixty sizes. The notebook's pages, the dialogs, a message and the label are tested in the smallest.
-- **The pictures come back after the graphics are reset.** test/graphics_reset.py restarts a real Chromium's graphics. A browser that doesn't tell the page is only imitated there.
+It's only tested that the page tells its history of each swap, and that later crossings can be taken back as far as that swap, one for each press.
 
-### What's checked as it runs
+## The other rules
 
-- **A glide's path,** each time that one is planned. It's only used if it starts where you are and crosses just what was seen or asked for, and the proofs about glides rest on that check. If no path is found, a click says so, and a route stops where it is.
-- **A saved notebook,** when it's read. One with a false route, a missing world, a stray passage, a missing or doubled keepsake or an impossible count gives way to a fresh one. The whole walk isn't saved, so a careful forgery, such as a better score that's still possible, or a muddle that isn't one chain, is read back. The cards' routes are worked out from the saved map, so they're the shortest whichever version of the page saved it.
-- **Taking back,** at each press. The notebook that it goes back to has to have just one crossing fewer, and the same keepsakes and best. If it hadn't, the press would panic and change nothing.
+None of these is proved. Many are choices where the brief is silent.
 
-### How the picture is tested
+### Moving
 
-The real canvas is compared with a plain painter, in site/src/art/tracer.tests. That covers the sky, hills, stars, sun, ground, plants and weather: all sixteen worlds from one place among the hoops, several views from outside them, and two from the air. It also covers each kind of moving weather, the keepsakes, and a pedestal that's been emptied, changed or celebrated.
+An opening leads to the same garden from either side. Every garden can be reached on foot, but the high openings can't, so a glide carries you through the air. A line that grazes a rim is nudged to one through the same openings, and a glide that can't get clear brushes through the rim. Stopping comes down on the ring path, in the garden that the glide has got to.
 
-The plain painter shares the page's shapes and colors, so it checks which world each thing belongs to, and not how it looks. It knows two patches of the Earth. It leaves out lamps' glows, reflections, a few oddly shaped plants and the edges of things.
+A walker is stopped just when their eye would go into a rim as it's drawn, which is a tube 48 cm thick. They halt within 5 cm of it, and don't slide round it. A line that clears every rim is never stopped, and one that goes more than 2 mm into a rim always is. Plants and the pedestal stop nobody, and the garden's edge, 30 m out, turns a walker aside. A stroll crosses nothing, and keeps 70 cm from the rims. It stops short where it has to, and is refused if it can't go a tenth of the way.
 
-## Choices where the brief is silent
+A garden counts as visited even if you only pass through it between two openings. Every crossing counts toward the score, including those of Go and Retrace. Stepping straight back rubs out the trail's last crossing, and coming home clears the trail.
 
-- An opening leads to the same world from either side.
-- The high openings can't be reached on foot, so a click carries you along the line of sight through the air. A line that grazes a rim is nudged to one through the same openings, and a glide that can't get clear brushes through the rim. Every world can also be reached on foot.
-- A walker is stopped just when their eye would go into a rim as it's drawn, which is a tube 48 cm thick. They halt within 5 cm of it, since sliding round it would change their line. A line that clears every rim is never stopped, and one that goes more than 2 mm into a rim always is. Plants and the pedestal stop nobody, and the garden's edge, 30 m out, turns a walker aside.
-- A stroll crosses nothing, and keeps 70 cm from the rims. It stops short where it has to, and is refused if it can't go a tenth of the way.
-- The label follows the mouse or the keyboard, whichever was used last, and pressing the mouse's button counts as using it. The keyboard's goes when the focus leaves the picture. While W is held its tip is on the horizon, so it's out of sight if R has tipped that out of the picture.
-- Esc or Stop comes down on the ring path, in the world that the glide has got to.
-- An opening shows its own world's weather all the way from the eye, so snow doesn't fall in front of a view where it isn't snowing.
-- A world counts as visited even if you only pass through it between two openings. Every crossing counts toward the score unless it's taken back, including those of Go and Retrace.
-- Stepping straight back rubs out the trail's last crossing, and coming home clears it.
-- The notebook and the world that you're in are saved in the browser, and shared by its tabs. A reload puts you back on the path in that world.
-- Once the message about an unreadable notebook is dismissed, a reload doesn't repeat it. A tab that's already open keeps the notebook that it has, and says nothing.
-- "Muddle them again" stays in the notebook for as long as you have a best, even after Start again. If a muddle is under way, it asks first.
-- A click anywhere in the box round a keepsake counts as a click on its pedestal. During a glide or a route, or once its keepsake is back, a click on your own pedestal does nothing. A double click swaps once.
-- Two quick taps or clicks close together count as one, on the picture, the swap button or the crossing buttons, and even on neighboring buttons.
-- A keepsake keeps its own colors in every world, and a returned one has a sunburst behind it.
-- "Everything in its place" opens only in the tab that made the last return, and only that tab announces a swap. A swap in one tab stops a glide in another, as a crossing does.
-- "Three in a row" counts presses, and only a crossing starts a new row, which may reach further back than the last one did. Quick presses all count, so a double click takes back two. A screen reader hears the garden's name, as it does after a crossing.
-- The drawings are beside the two lines above the swap button. The gardens' cards have only words.
-- On a phone the hints, the advice and the notebook's title come after its eight buttons, so that those stay put. At 390 by 800 all eight are on the first screen throughout the game. Messages show over the picture.
-- In any window from 320 by 256 up, the picture is at least 240 by 160, and nothing scrolls sideways. The notebook narrows beside it, and goes below it in a window that's under 560 wide. If that's 420 high or less too, the whole page scrolls, from anywhere but the picture, where the wheel walks and a drag circles. In so small a picture a message can cover the name or the trail, until it goes or you dismiss it.
-- If the browser resets its graphics, the garden, the keepsakes' drawings and the gardens' little pictures come back by themselves. Chromium tells the page when that happens. In a browser that doesn't, they come back by your next crossing or swap.
-- If your device asks for reduced motion, the weather stands still and a glide becomes a cut.
+### Clicks and the label
 
-## The code
+A label over the picture says what a click would do. It follows the mouse or the keyboard, whichever was used last, and pressing the mouse's button counts as using it. The keyboard's label also shows when Tab brings the focus to the picture, and goes when the focus leaves. It names the line through the middle, except that while W or the up arrow is held it names the level line that's being walked. Its tip is then on the horizon, which R may have tipped out of sight.
 
-- site/src/rules/ has no vars or views. `worlds`, `keepsakes`, `muddle`, `notebook` and `history` have the game, `hoops`, `planes`, `camera`, `panes` and `pedestal` have the geometry, and `walking`, `pilot`, `flight` and `course` have the movement. `laws`, `sightlines` and `tidying` are all proofs.
-- site/src/art/ paints. Every world has the same `layout`, and `plantings` says what fills it. `curios` draws the keepsakes, for the garden and the notebook alike.
-- site/src/ has the state (`journey`, `wanderer` and `keys`) and the views. `still` keeps the small pictures painted, and `app` has the claims about the whole page.
+Enter and Space act once for each press. Two quick clicks or taps close together count as one, on the picture, the swap button, the crossing buttons, Stop and Retrace, and even on neighboring buttons.
 
-The page uses Stet's look, dialog, tabs, toasts, notices, tooltips and extra/gestures. It leaves out widgets/shortcuts, which hears presses while walking needs held keys, and extra/data_table, since the routes are a short list of cards with nothing to sort. The label over a view isn't a tooltip, because it follows a point on the canvas and not an element.
+A click anywhere in the box round a keepsake is a click on its pedestal. If you can't swap, a click on your own pedestal does nothing.
+
+### Muddles
+
+In the first muddle, which Start again brings back, each keepsake lies in the garden before its own in this list, and the kettle lies in the last: Home (kettle), Snowfall (sled), The Reef (anchor), Embers (bellows), Overgrown (shears), Lantern Night (drum), Crystal (prism), The Moon (telescope), Leaf Fall (rake), Blossom (kite), Sunflowers (hat), The Flood (boat), The Dunes (hourglass), The Sketch (pencil), Toadstools (basket), Cloudtop (harp).
+
+"Muddle them again" is in the notebook for as long as you have a best, and asks first if a muddle is under way.
+
+The two lines above the swap button each have a drawing of just the keepsake that they name, and none for an empty pedestal or empty hands. The cards name keepsakes only in words. A keepsake keeps its own colors in every garden, and a returned one has a sunburst behind it, in the notebook too.
+
+### The "Take it back" button
+
+It works however you made the crossing. You're at once in the garden that you came from, standing where a reload would put you, and a screen reader hears its name, as after a crossing. That's saved, and isn't itself a crossing.
+
+Quick presses all count, so a double click takes back two. Only a crossing starts a new row of presses, which may reach further back than the last row did. The button is off during a glide or a route, and doesn't reach back past a reload, Start again, a new muddle or a change in another tab.
+
+### Saving, and several tabs
+
+The notebook, the keepsakes and the garden that you're in are saved in the browser, and shared by its tabs. A reload puts you back on the path in that garden. A crossing or a swap in one tab stops a glide in another. Only the tab that made a swap announces it, or opens "Everything in its place" after the last return.
+
+A saved notebook is checked when it's read. One with a false route, a missing garden, a stray passage, a missing or doubled keepsake or an impossible count can't be read. The whole walk isn't saved, so a careful forgery is read back, such as a better score that's still possible, or a muddle that isn't one chain.
+
+If your notebook can't be read, you get a new one, and the page says so until you dismiss that, cross or swap. A reload doesn't repeat a dismissed message. The old text stays in the browser, and the first crossing or swap moves it to `notebook.unread`. A tab that's already open keeps the notebook that it has, and says nothing.
+
+Notebooks from earlier versions still open, and their cards' routes are worked out afresh from the map. One from before there were keepsakes gets the first muddle. A count or a best is kept as it is, even if crossings were won back for it.
+
+### The screen
+
+In any window from 320 by 256 up, the picture is at least 240 by 160, there's room for the garden's name and the trail, and nothing scrolls sideways. The notebook narrows beside the picture, and goes below it in a window that's upright or under 560 wide. Under 560 wide and at most 420 high, the whole page scrolls, from anywhere but the picture, where the wheel still walks and a drag circles. Messages show over the picture, and in so small a one they can cover the name or the trail until they go or you dismiss them.
+
+On a phone the hints, the advice and the notebook's title come after its eight buttons, so that the crossing buttons stay put. At 390 by 800 all eight are on the first screen throughout the game. Two things stay as they are on purpose: at 1280 by 800 a line of advice moves the crossing buttons down, and on a phone Tab reaches Hints before them.
+
+An opening shows its own garden's weather all the way from the eye, so snow doesn't fall in front of a view where it isn't snowing. If your device asks for reduced motion, the weather stands still and a glide becomes a cut.
+
+If the browser resets its graphics, all the pictures and drawings come back by themselves. Chromium tells the page when that happens. In a browser that doesn't, they come back by your next crossing or swap.
+
+## Working on it
+
+    stet prove
+    stet test           # needs Chromium, and takes about seven minutes
+    stet test --scripts # also needs Python 3.10 or later
+    stet release        # writes the site to site/dist
+
+### The code
+
+The hoops are three ellipses in planes at right angles. The gardens are the sixteen elements of the Pauli group: the low openings multiply by X, Y and Z, and the high ones by −X, −Y and −Z.
+
+- site/src/rules/ has no vars or views. `worlds`, `keepsakes`, `muddle`, `notebook` and `history` have the game. `hoops`, `planes`, `camera`, `panes` and `pedestal` have the geometry, and `walking`, `pilot`, `flight` and `course` have the movement. `laws`, `sightlines` and `tidying` are all proofs.
+- site/src/art/ paints. Every garden has the same `layout`, `plantings` says what fills it, and `curios` draws the keepsakes.
+- site/src/ has the state, in `journey`, `autosave`, `wanderer` and `keys`, and the views. `stage` keeps the picture painted, `steering` has its gestures and `label` its label. `still` keeps the small pictures painted. app.stet has the claims about the whole page, and app.css has all its layouts.
+
+The page uses Stet's look, dialog, tabs, toasts, notices, tooltips and extra/gestures. It leaves out widgets/shortcuts, which hears presses while walking needs held keys, and extra/data_table, since the routes are a short list of cards with nothing to sort. The label isn't a tooltip, because it follows a point on the canvas and not an element.
+
+### The tests
+
+A module's tests are in the .tests file of the same name. The page tests share the steps in visitor.tests, and store notebooks by saves.tests.
+
+screens.tests has the tests of layout. It plays a whole game at 390 by 800, and shows each stage of two games on five emulated touch screens. It measures the page in seventy sizes of window, and the notebook's pages, the dialogs, a message and the label only in the smallest.
+
+Clicks are tried on both sides of the edges of views and of the pedestal, with the mouse between pixels. The rims are tried on 360 walks from the ring path, and on generated ones. All sixteen keepsakes are looked at in person, through an opening, and in the notebook as they lie, are held and are returned. test/graphics_reset.py restarts a real Chromium's graphics, and only imitates a browser that doesn't tell the page.
+
+The real canvas is compared with a plain painter, in site/src/art/tracer.tests. That covers the sky, hills, stars, sun, ground, plants and moving weather, for all sixteen gardens from one place among the hoops, in several views from outside them, and in two from the air. It also covers a pedestal that's been emptied, changed or celebrated. The plain painter shares the page's shapes and colors, so it checks which garden each thing belongs to, and not how it looks. It knows two patches of the Earth, and leaves out lamps' glows, reflections, a few oddly shaped plants and the edges of things.
